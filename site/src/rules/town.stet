@@ -1,0 +1,134 @@
+// A town in play. The brief's three rules are claims here, and no other file can change a Town.
+import ./line { Line }
+import ./riders { Rider, are_well_seated, board, carry, is_nobody_left_out, load }
+
+pub data Cistern { capacity: Size, water: Size = 0 } where water <= capacity
+
+pub fn Cistern.room(self) -> Size { @capacity - @water }
+
+// Each move names a line. Filling and draining move one bucket, between the upper car and the
+// cistern beside it.
+pub type Move = fill(Size) | drain(Size) | release(Size)
+
+pub fn Move.line(self) -> Size {
+  match self {
+    :fill(line) | :drain(line) | :release(line) => line
+  }
+}
+
+pub type Refusal = no_such_line | tank_full | cistern_dry | tank_empty | cistern_full | too_light
+
+// There's a cistern for each terrace. `buckets` is all the water that the town began with.
+pub type Town {
+  pub readonly cisterns: List<Cistern>,
+  pub readonly lines: List<Line>,
+  pub readonly riders: List<Rider>,
+  pub readonly sea: Int,
+  pub readonly buckets: Int,
+  pub readonly releases: Int,
+}
+  // Every bucket is in a car, a cistern or the sea.
+  claim @buckets == @lines.sum(line => line.water) + @cisterns.sum(cistern => cistern.water) + @sea
+  claim @sea >= 0
+  // Nobody is in a car that goes away from their home.
+  claim are_well_seated(@lines, @riders)
+  claim is_nobody_left_out(@lines, @riders)
+  claim every line in @lines { line.top < @cisterns.size }
+
+pub fn in_cars(lines: [Line]) -> Int { lines.sum(line => line.water) }
+
+pub fn in_cisterns(cisterns: [Cistern]) -> Int { cisterns.sum(cistern => cistern.water) }
+
+pub fn Town.new(cisterns: [Cistern], lines: [Line], commuters: [Rider]) -> Town {
+  require lines.all(line => line.top < cisterns.size)
+
+  var riders = commuters.map(rider => Rider { ..rider, aboard: none })
+  board(lines, edit riders)
+  buckets = in_cars(lines) + in_cisterns(cisterns)
+  Town { cisterns, lines, riders, sea: 0, buckets, releases: 0 }
+}
+
+pub fn Town.is_everyone_home(self) -> Bool { @riders.all(rider => rider.is_home()) }
+
+pub fn Town.upper_weight(self, line: Size) -> Int {
+  load(@riders, line, @lines[line].top) + @lines[line].water
+}
+
+pub fn Town.lower_weight(self, line: Size) -> Int { load(@riders, line, @lines[line].bottom) }
+
+// Why a move can't be made now, or none if it can.
+pub fn Town.refusal(self, move: Move) -> Refusal? {
+  line = @lines.get(move.line()) else return :no_such_line
+  cistern = @cisterns[line.top]
+  match move {
+    :fill(_) if line.water == line.tank => :tank_full
+    :fill(_) if cistern.water == 0 => :cistern_dry
+    :drain(_) if line.water == 0 => :tank_empty
+    :drain(_) if cistern.room() == 0 => :cistern_full
+    :release(index) if @upper_weight(index) <= @lower_weight(index) => :too_light
+    else => none
+  }
+}
+
+// Returns false if the move is refused.
+pub fn Town.make(edit self, move: Move) -> Bool {
+  claim result == (old @refusal(move) is none)
+  claim result or identical(self, old self)
+  claim @buckets == old @buckets and @sea >= old @sea
+  claim @lines.size == old @lines.size and @riders.size == old @riders.size
+
+  // A pair moves exactly when it's released with its upper car the heavier.
+  claim every i, was in old @lines {
+    (@lines[i].is_left_car_up != was.is_left_car_up)
+      == (move == :release(i)
+        and load(old @riders, i, was.top) + was.water > load(old @riders, i, was.bottom))
+  }
+
+  // A rider moves exactly when their car does, and never ends up further from home.
+  claim every i, was in old @riders {
+    (@riders[i].at != was.at) == (result and move is :release(line) and was.aboard == line)
+  }
+
+  claim every i, was in old @riders {
+    @riders[i].home == was.home
+      and (was.at <= @riders[i].at <= was.home or was.home <= @riders[i].at <= was.at)
+  }
+
+  if @refusal(move) is not none { return false }
+  match move {
+    :fill(line) => @pour(line, 1)
+    :drain(line) => @pour(line, -1)
+    :release(line) => @release(line)
+  }
+
+  true
+}
+
+// The town after these moves, or none if one of them is refused.
+pub fn Town.after(self, moves: [Move]) -> Town? {
+  var town = self
+  for move in moves {
+    if not town.make(move) { return none }
+  }
+
+  town
+}
+
+fn Town.pour(edit self, line: Size, buckets: Int) {
+  @cisterns[@lines[line].top].water -= buckets
+  @lines[line].water += buckets
+}
+
+// The car that arrives empties into the cistern at its landing, and what doesn't fit runs to the
+// sea.
+fn Town.release(edit self, index: Size) {
+  carry(@lines, edit @riders, index)
+
+  edit line = @lines[index]
+  kept = min(line.water, @cisterns[line.bottom].room())
+  @cisterns[line.bottom].water += kept
+  @sea += line.water - kept
+  line.water = 0
+  line.is_left_car_up = not line.is_left_car_up
+  @releases += 1
+}
