@@ -40,7 +40,7 @@ pub fn in_cars(lines: [Line]) -> Int { lines.sum(line => line.water) }
 pub fn in_cisterns(cisterns: [Cistern]) -> Int { cisterns.sum(cistern => cistern.water) }
 
 pub fn Town.new(cisterns: [Cistern], lines: [Line], commuters: [Rider]) -> Town {
-  require lines.all(line => line.top < cisterns.size)
+  require lines.all(line => line.top < cisterns.size and line.water == 0)
 
   var riders = commuters.map(rider => Rider { ..rider, aboard: none })
   board(lines, edit riders)
