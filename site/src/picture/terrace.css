@@ -1,0 +1,12 @@
+.paving { fill: var(--terrace) }
+.arches { fill: #e6d2b3; filter: drop-shadow(0 3px 0 #4a2c3540) }
+.sign rect, .plate { fill: var(--ink) }
+.sign circle { fill: var(--terrace) }
+.numeral { fill: var(--ink); font-size: 16px; font-weight: 700; text-anchor: middle }
+.name { fill: var(--cream); font: 700 16px var(--font-heading) }
+.inside { fill: #2b3a52 }
+.water { fill: var(--water) }
+.mark { stroke: #fff; opacity: 0.35 }
+.walls { stroke: #f0e0c4; stroke-width: 7; stroke-linecap: round }
+.gauge { fill: #9fe2ff; font-size: 21px; font-weight: 700; text-anchor: middle }
+.gauge tspan { fill: #c3cad8; font-size: 15px; font-weight: 400 }
