@@ -7,6 +7,8 @@
   --cream: #fff6e3;
   --water: #3db8f5;
   --brass: #f2b84b;
+  --stopping: #1d7a5f;
+  --express: #c23b35;
   --radius: 10px;
   --font-heading: "Iowan Old Style", "Palatino Linotype", Palatino, Georgia, serif;
 }

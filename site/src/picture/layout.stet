@@ -5,6 +5,11 @@ import ../rules/town { Town }
 
 pub const rise = 150.0
 pub const seat_width = 22.0
+pub const plot_width = 48.0
+pub const shelter_width = 82.0
+
+// Every rider lives in one of this many houses at the start of their street.
+pub const lived_in = 2
 
 // The cliff leans inland by this much for each unit of height.
 pub const slope = 0.16
@@ -12,14 +17,14 @@ pub const slope = 0.16
 const sky_height = 150.0
 const sea_depth = 84.0
 const first_track = 108.0
-const street_width = 160.0
+const street_width = 184.0
 
 pub data Point { x: F64, y: F64 }
 
 pub fn Point.translation(self) -> Text { "translate({@x.to_fixed(1)} {@y.to_fixed(1)})" }
 
-// `tracks` has the middle of each line, and `street` where the houses begin. Both are measured
-// inland from the cliff's edge.
+// `tracks` has the middle of each line, and `street` where the shelter and the houses begin. Both
+// are measured inland from the cliff's edge.
 pub data Layout { terraces: Int, tracks: List<F64>, street: F64 }
 
 pub fn car_width(line: Line) -> F64 { F64(line.seats) * seat_width + 10.0 }
@@ -60,6 +65,11 @@ pub fn Layout.at(self, terrace: Int, inland: F64) -> Point {
     x: 24.0 + inland + F64(terrace) * rise * slope,
     y: sky_height + F64(@terraces - 1 - terrace) * rise,
   }
+}
+
+// How far inland the nth resident of a terrace lives.
+pub fn Layout.door_of(self, resident: Int) -> F64 {
+  @street + shelter_width + (F64(resident % lived_in) + 0.6) * plot_width
 }
 
 // The middle of a car's floor, while it stands at a terrace.

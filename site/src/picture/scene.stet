@@ -1,12 +1,16 @@
 // The whole picture, from back to front.
 import ../rules/town { Town }
+import ./figure { Figure }
 import ./layout { Layout }
+import ./pose { at_rest }
 import ./scenery { Cliff, Sea, Sky }
 import ./street { Street }
 import ./terrace { Cistern, Ledge }
+import ./tram { Cable, Car, Track, Wheel }
 
 pub view Scene(town: Town, seed: Int) {
   live layout = Layout(town)
+  live pose = at_rest(@layout, town)
   live at_home = town.riders.filter(rider => rider.is_home())
 
   <svg
@@ -32,10 +36,35 @@ pub view Scene(town: Town, seed: Int) {
             layout={@layout}
             terrace={terrace}
             capacity={cistern.capacity}
-            level={F64(cistern.water)}
+            level={@pose.cisterns[terrace]}
           />
         }
         <Ledge layout={@layout} terrace={terrace}/>
+      </g>
+    }
+    for index, line in town.lines key index {
+      pair = @pose.pairs[index]
+      <g id="line-{index}">
+        <Track layout={@layout} index={index} line={line}/>
+        <Cable layout={@layout} index={index} line={line} pair={pair}/>
+        <Car line={line} pose={pair.left}/>
+        <Car line={line} pose={pair.right}/>
+        <Wheel
+          layout={@layout}
+          index={index}
+          line={line}
+          pair={pair}
+          is_ready={town.refusal(:release(index)) is none}
+        />
+      </g>
+    }
+    for index, rider in town.riders key index {
+      <g
+        class="rider"
+        transform={@pose.riders[index].at.translation()}
+        opacity={@pose.riders[index].opacity}
+      >
+        <Figure rider={rider} looks={index}/>
       </g>
     }
     <Sea layout={@layout}/>

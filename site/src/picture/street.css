@@ -9,6 +9,9 @@
 .door { fill: #6b4a45 }
 .windows { fill: #56617a; stroke: #ffd34d00; stroke-width: 6; stroke-linejoin: round; transition: fill 0.8s, stroke 0.8s }
 .lit .windows { fill: #fff6b8; stroke: #ffb52e99; paint-order: stroke }
+.shelter { fill: #4b4a5e; stroke: var(--cream); stroke-width: 2.5 }
+.bench { fill: none; stroke: #94705a; stroke-width: 3.5 }
+.awning { fill: var(--terrace) }
 .cypress { fill: #3c6b4f }
 .olive { fill: #6b9457 }
 .trunk { fill: #5d4037 }

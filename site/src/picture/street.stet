@@ -1,28 +1,19 @@
 // The houses and trees of a terrace. A house lights up when its rider gets home.
 import random
 import ../rules/line { Line }
-import ./layout { Layout, track_width }
-
-const plot_width = 48.0
-
-// Every rider lives in one of the first houses of their street.
-const lived_in = 3
+import ./layout { Layout, lived_in, plot_width, track_width }
 
 type Building = house | cypress | olive
 
 data Plot { building: Building, inland: F64, height: F64, paint: Int, door: Int? = none }
 
-// How far inland the nth resident of a terrace lives.
-pub fn door_of(layout: Layout, resident: Int) -> F64 {
-  layout.street + (F64(resident % lived_in) + 0.6) * plot_width
-}
-
-// Plots run from the cistern to the edge of the picture, wherever there's no track.
+// Plots run from the cistern to the edge of the picture, wherever there's no track or shelter.
 fn plots_of(layout: Layout, lines: [Line], terrace: Size, seed: Int) -> List<Plot> {
   var rng = random.stream(seed, terrace), plots = List<Plot>()
-  for place in -14..7 {
-    inland = door_of(layout, 0) + F64(place) * plot_width
+  for place in -16..5 {
+    inland = layout.door_of(0) + F64(place) * plot_width
     if inland < 115.0 or is_on_a_track(layout, lines, terrace, inland) { continue }
+    if layout.street - plot_width / 2.0 < inland and place < 0 { continue }
     door = if 0 <= place < lived_in { some(place) } else { none }
     if door is none and rng.chance(0.15) { continue }
     is_house = door is not none or rng.chance(0.55)
@@ -58,6 +49,7 @@ pub view Street(
 ) {
   live plots = plots_of(layout, lines, terrace, seed)
 
+  <g transform={layout.at(terrace, layout.street).translation()}><Shelter/></g>
   for i, plot in @plots key i {
     <g transform={layout.at(terrace, plot.inland).translation()}>
       match plot.building {
@@ -89,6 +81,13 @@ view House(plot: Plot, is_lit: Bool) {
       <path class="windows" d="M-14 {32.0 - plot.height}h9v13h-9zm17 0h9v13h-9z"/>
     }
   </g>
+}
+
+// Riders queue here when the cars that are going their way are full.
+view Shelter() {
+  <rect class="shelter" x="4" y="-52" width="74" height="52"/>
+  <path class="bench" d="M12 0v-11h58v11M12-18h58"/>
+  <path class="awning" d="M0-50l6-11h70l6 11z"/>
 }
 
 view Olive() {
