@@ -9,8 +9,14 @@
   --brass: #f2b84b;
   --stopping: #1d7a5f;
   --express: #c23b35;
+  --paper: #f7eedb;
+  --over-par: #b3352c;
   --radius: 10px;
   --font-heading: "Iowan Old Style", "Palatino Linotype", Palatino, Georgia, serif;
+}
+
+@media (prefers-color-scheme: dark) {
+  :root { --paper: #1a2030; --over-par: #ff9a8a }
 }
 
 /* A terrace shares its color with the riders who live there. */
@@ -19,5 +25,3 @@
 .terrace-2 { --terrace: #ff8573 }
 .terrace-3 { --terrace: #bfa3ff }
 .terrace-4 { --terrace: #f4f7fb }
-
-main { height: 100dvh }

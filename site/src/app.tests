@@ -1,4 +1,7 @@
+// Town 1 has six buckets at the Gardens. Two riders at the Market and one at the Quay are going
+// there, and one is going from the Market down to the Quay. Line A is the upper line.
 import test_tabs { css, open_tab, wait }
+import ./playing { gauges, guide, ledger, open_town, send, tally }
 
 with test_tabs
 
@@ -6,7 +9,68 @@ test "the first town has three terraces, and water only at the top" {
   tab = open_tab("/")
   wait(1s)
   expect tab.texts(css(".sign .name")) == ["Quay", "Market", "Gardens"]
-  expect tab.texts(css(".gauge")) == ["0/4", "6/8"]
+  expect gauges(tab) == ["0/4", "6/8"]
   expect tab.texts(css(".wheel")) == ["A", "B"] and tab.count(css(".car")) == 4
   expect tab.texts(css(".rider")) == ["3", "1", "3", "3"]
+  expect tab.texts(css(".weight")) == ["0", "2", "1", "1"]
+  expect tab.texts(css("#card-1 .passenger")) == ["1", "3"]
+  expect tab.texts(css(".release small")) == ["needs 3 more", "needs 1 more"]
+}
+
+test "the first town, played to the end, with every figure read back" {
+  tab = open_town(1)
+  tab.click("Line A, bucket 3")
+  expect ledger(tab) == ["3", "3", "0"] and tab.texts(css("#forecast-0")) == ["ready"]
+
+  send(tab, "A", 0)
+  expect gauges(tab) == ["3/4", "3/8"] and tally(tab) == ["2/4", "1", "3"]
+
+  tab.click("Line B, bucket 1")
+  expect tab.texts(css("#forecast-1")) == ["1 to the sea"]
+  send(tab, "B", 0)
+  expect ledger(tab) == ["5", "0", "1"] and tally(tab) == ["3/4", "2", "3"]
+  expect tab.texts(css("#card-0 .lower .passenger")) == ["3"]
+
+  send(tab, "A", 2)
+  expect gauges(tab) == ["4/4", "1/8"] and tally(tab) == ["4/4", "3", "3"]
+  expect tab.is_disabled("Release line A") and tab.is_disabled("Line B, bucket 1")
+}
+
+test "a level pair stays where it is, and the page says why" {
+  tab = open_town(1)
+  send(tab, "A", 2)
+  expect guide(tab)
+    == "Line A won't move. Its upper car weighs 2, and has to weigh more than the lower car's 2."
+  expect tally(tab) == ["0/4", "0", "3"] and ledger(tab) == ["4", "2", "0"]
+  tab.click("Line A, bucket 3")
+  expect not guide(tab).contains("won't move")
+}
+
+test "a dry cistern fills nothing, and a low one gives what it has" {
+  tab = open_town(1)
+  tab.click("Line B, bucket 1")
+  expect guide(tab) == "The Market cistern is dry." and ledger(tab) == ["6", "0", "0"]
+  send(tab, "A", 3)
+  expect tab.count(css("#card-0 .bucket.dry")) == 1
+  tab.click("Line A, bucket 4")
+  expect guide(tab) == "The Gardens cistern is dry." and ledger(tab) == ["3", "3", "0"]
+}
+
+test "pressing a full bucket pours it back, with those after it" {
+  tab = open_town(1)
+  tab.click("Line A, bucket 4")
+  tab.click("Line A, bucket 2")
+  expect ledger(tab) == ["5", "1", "0"]
+  expect tab.count(css(".bucket[aria-pressed=true]")) == 1
+}
+
+test "in the picture, the upper car takes a bucket and the wheel releases the pair" {
+  tab = open_town(1)
+  tab.click(css("#line-0 .car:not(.upper)"))
+  expect ledger(tab) == ["6", "0", "0"]
+  for _ in 0..5 { tab.click(css("#line-0 .car.upper")) }
+  expect guide(tab) == "Line A's tank holds only 4 buckets."
+  tab.click(css("#line-0 .wheel"))
+  wait(4s)
+  expect gauges(tab) == ["4/4", "2/8"]
 }

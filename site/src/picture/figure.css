@@ -5,6 +5,8 @@
 .coat, .hat { fill: var(--terrace) }
 .head { fill: var(--skin) }
 .barrel { fill: #d2914e }
+.unloaded { transform: translateX(-17px) }
+.unloaded .barrel { transform: translate(35px, -19px) rotate(90deg) scale(1.3) translateY(40px) }
 .hair { fill: #7d5136 }
 .hair.red { fill: #c9622f }
 .legs { stroke: #6d7891; stroke-width: 4; stroke-linecap: round }

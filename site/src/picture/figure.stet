@@ -1,8 +1,12 @@
 import ../rules/riders { Rider }
 
 // A rider stands at the origin, in the color and the number of their home. `looks` picks the face.
-pub view Figure(rider: Rider, looks: Int) {
-  <g class="terrace-{rider.home} skin-{looks % 3}">
+// A porter's barrel is on their head, unless it's been put down beside them.
+pub view Figure(rider: Rider, looks: Int, is_barrel_down: Bool = false) {
+  <g
+    class="terrace-{rider.home} skin-{looks % 3}"
+    class.unloaded={is_barrel_down and rider.weight > 1}
+  >
     if rider.weight > 1 {
       <path class="barrel" d="M-9-47h18q4 6.5 0 13h-18q-4-6.5 0-13zM-4-47v13M4-47v13"/>
     }

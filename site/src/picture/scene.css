@@ -1,1 +1,10 @@
-svg { display: block; width: 100%; height: 100%; user-select: none; touch-action: manipulation }
+svg { display: block; width: 100%; height: 100%; overflow: visible; user-select: none; touch-action: manipulation }
+
+/* On a wide screen, a small town leaves room for the sea. */
+@media (min-width: 901px) {
+  svg { max-width: calc(var(--span) * 0.112%); margin-left: auto }
+}
+
+svg :global(.upper), svg :global(.wheel) { cursor: pointer }
+svg :global(.upper:hover), svg :global(.wheel:hover) { filter: brightness(1.15) }
+.rider { pointer-events: none }

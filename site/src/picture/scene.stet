@@ -1,5 +1,5 @@
 // The whole picture, from back to front.
-import ../rules/town { Town }
+import ../rules/town { Move, Town }
 import ./figure { Figure }
 import ./layout { Layout }
 import ./pose { at_rest }
@@ -8,7 +8,7 @@ import ./street { Street }
 import ./terrace { Cistern, Ledge }
 import ./tram { Cable, Car, Track, Wheel }
 
-pub view Scene(town: Town, seed: Int) {
+pub view Scene(town: Town, seed: Int, on.move: Move) {
   live layout = Layout(town)
   live pose = at_rest(@layout, town)
   live at_home = town.riders.filter(rider => rider.is_home())
@@ -16,6 +16,7 @@ pub view Scene(town: Town, seed: Int) {
   <svg
     viewBox="0 0 {@layout.width()} {@layout.height()}"
     preserveAspectRatio="xMaxYMax meet"
+    style.--span={@layout.width()}
     role="img"
     aria-label="The town"
   >
@@ -47,14 +48,22 @@ pub view Scene(town: Town, seed: Int) {
       <g id="line-{index}">
         <Track layout={@layout} index={index} line={line}/>
         <Cable layout={@layout} index={index} line={line} pair={pair}/>
-        <Car line={line} pose={pair.left}/>
-        <Car line={line} pose={pair.right}/>
+        for side, car in [pair.left, pair.right] key side {
+          is_upper = (side == 0) == line.is_left_car_up
+          <Car
+            line={line}
+            pose={car}
+            class.upper={is_upper}
+            on.click={if is_upper { on.move(:fill(index)) }}
+          />
+        }
         <Wheel
           layout={@layout}
           index={index}
           line={line}
           pair={pair}
           is_ready={town.refusal(:release(index)) is none}
+          on.click={on.move(:release(index))}
         />
       </g>
     }

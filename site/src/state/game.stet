@@ -8,6 +8,9 @@ import ../rules/town { Move, Town }
 pub var puzzle: Puzzle? = none
 pub var moves: List<Move> = []
 
+// The last move that was tried, if the rules refused it.
+pub var refused: Move? = none
+
 pub live town: Town? = @puzzle?.start.after(@moves)
 
 // The address names the town, so that it can be shared.
@@ -18,5 +21,26 @@ task open_town {
 
   number = @addressed else 1
   @puzzle = none
+  @moves = []
+  @refused = none
   @puzzle = await worker.run(() => generate(number)) else generate(number)
+}
+
+// Returns false if the rules refuse the move.
+pub fn play(move: Move) -> ignorable Bool {
+  before = @town else return false
+  if before.is_everyone_home() { return false }
+  @refused = if before.refusal(move) is none { none } else { some(move) }
+  if @refused is not none { return false }
+  @moves.push(move)
+  true
+}
+
+// Fills or drains a line's upper car until it has this many buckets, or can't go on.
+pub fn set_tank(line: Size, buckets: Int) {
+  water = (@town else return).lines[line].water
+  move: Move = if water < buckets { :fill(line) } else { :drain(line) }
+  for _ in 0..(buckets - water).abs() {
+    if not play(move) { return }
+  }
 }

@@ -1,0 +1,26 @@
+.app { display: grid; grid-template: auto minmax(0, 1fr) / minmax(0, 1fr); height: 100dvh }
+
+header { display: flex; align-items: center; gap: 4px; height: 48px; padding: 0 12px 0 20px; background: var(--ink); color: var(--cream) }
+h1 { flex: 1; margin: 0; font-size: 22px; white-space: nowrap }
+h1 i { color: var(--brass); font-weight: 400 }
+
+.loading { display: grid; place-content: center; background: linear-gradient(#5fb0d8, #c4e2e2, #ffe0a8); color: var(--ink); font: italic 22px var(--font-heading) }
+
+.game { display: grid; grid-template: "stage controls" minmax(0, 1fr) "guide controls" auto / minmax(0, 1fr) 400px }
+.stage { grid-area: stage; position: relative; min-height: 0; overflow: hidden }
+aside { grid-area: controls; display: flex; flex-direction: column; gap: 6px; padding: 10px 12px; overflow-y: auto; background: var(--paper) }
+
+.tally { display: flex; align-items: end; justify-content: space-between; gap: 8px; padding: 0 2px }
+hgroup { display: block }
+hgroup p, dt { margin: 0; color: var(--muted-foreground); font-size: 12px }
+h2, dd { margin: 0; font: 700 22px/1.15 var(--font-heading) }
+dl { display: flex; gap: 14px; margin: 0; text-align: center }
+dl div { display: block }
+.over { color: var(--over-par) }
+
+/* On a narrow screen the picture stays in view, and the controls scroll under it. */
+@media (max-width: 900px) and (orientation: portrait) {
+  header { padding-left: 12px }
+  h1 { font-size: 18px }
+  .game { grid-template: "stage" min(42dvh, 90vw) "guide" auto "controls" minmax(0, 1fr) / minmax(0, 1fr) }
+}

@@ -1,0 +1,87 @@
+// A line's controls. Each unit of weight is one cell wide, so the longer row is the heavier car.
+import icons { Icon }
+import ../names { line_letter, terrace_name }
+import ../picture/figure { Figure }
+import ../rules/town { Town }
+import ../state/game
+import ./words { forecast }
+
+pub view LineCard(town: Town, index: Size) {
+  live line = town.lines[index]
+  live letter = line_letter(index)
+  live is_ready = town.refusal(:release(index)) is none
+  live cells = max(town.upper_weight(index) - @line.water + @line.tank, town.lower_weight(index))
+
+  <fieldset
+    style.--cells={@cells}
+    id="card-{index}"
+    aria-label="Line {@letter}"
+    class.express={@line.is_express()}
+    class.crowded={town.lines.size > 5}
+    disabled={town.is_everyone_home()}
+  >
+    <h3>
+      <span class="letter">{@letter}</span>
+      <Stop terrace={@line.top}/>
+      <span class="muted">
+        if @line.is_express() { "express to" } else { "to" }
+      </span>
+      <Stop terrace={@line.bottom}/>
+    </h3>
+    <div class="load upper" role="group" aria-label="Upper car">
+      <b class="weight"><Icon name={icons.arrow_down}/>{town.upper_weight(index)}</b>
+      <Passengers town={town} index={index} terrace={@line.top}/>
+      for bucket in 1..=@line.tank { <Bucket town={town} index={index} bucket={bucket}/> }
+    </div>
+    <div class="load lower" role="group" aria-label="Lower car">
+      <b class="weight"><Icon name={icons.arrow_up}/>{town.lower_weight(index)}</b>
+      <Passengers town={town} index={index} terrace={@line.bottom}/>
+      if town.lower_weight(index) == 0 { <small class="muted">"empty"</small> }
+    </div>
+    <button
+      class="release"
+      class.ready={@is_ready}
+      aria-label="Release line {@letter}"
+      aria-describedby="forecast-{index}"
+      on.click={game.play(:release(index))}
+    >
+      "Release"
+      <small id="forecast-{index}">{forecast(town, index)}</small>
+    </button>
+  </fieldset>
+}
+
+view Stop(terrace: Size) {
+  <span class="stop terrace-{terrace}"><b>{terrace + 1}</b>{terrace_name(terrace)}</span>
+}
+
+view Passengers(town: Town, index: Size, terrace: Size) {
+  for i, rider in town.riders if rider.is_in_car(index, terrace) key i {
+    who = if rider.weight > 1 { "A porter" } else { "A rider" }
+    <svg
+      class="passenger"
+      class.porter={rider.weight > 1}
+      viewBox="-12 -38 24 36"
+      role="img"
+      aria-label="{who} for the {terrace_name(rider.home)}"
+    >
+      <Figure rider={rider} looks={i} is_barrel_down={true}/>
+    </svg>
+  }
+}
+
+// Pressing an empty bucket fills the tank up to it, and pressing a full one pours back from it on.
+view Bucket(town: Town, index: Size, bucket: Int) {
+  live line = town.lines[index]
+  live is_full = bucket <= @line.water
+
+  <button
+    class="plain bucket"
+    class.dry={bucket > @line.water + town.cisterns[@line.top].water}
+    aria-label="Line {line_letter(index)}, bucket {bucket}"
+    aria-pressed={@is_full}
+    on.click={game.set_tank(index, if @is_full { bucket - 1 } else { bucket })}
+  >
+    <Icon name={icons.droplet}/>
+  </button>
+}

@@ -1,0 +1,27 @@
+// Steps and questions that the page's tests share.
+import test_tabs { BrowserTab, css, open_tab, wait }
+
+pub fn open_town(number: Int) -> BrowserTab {
+  tab = open_tab("/?town={number}")
+  tab.set_frame_rate(20)
+  wait(100ms)
+  tab
+}
+
+// Fills a line's empty car, releases it, and lets the ride play out.
+pub fn send(tab: BrowserTab, letter: Str, buckets: Int) {
+  if buckets > 0 { tab.click("Line {letter}, bucket {buckets}") }
+  tab.click("Release line {letter}")
+  wait(4s)
+}
+
+pub fn guide(tab: BrowserTab) -> Text { tab.texts(css("#guide")).join("") }
+
+// The riders at home, the releases and the par.
+pub fn tally(tab: BrowserTab) -> List<Text> { tab.texts(css(".tally dd")) }
+
+// The buckets in cisterns, in cars and in the sea.
+pub fn ledger(tab: BrowserTab) -> List<Text> { tab.texts(css(".share b")) }
+
+// The cisterns in the picture, from the bottom up.
+pub fn gauges(tab: BrowserTab) -> List<Text> { tab.texts(css(".gauge")) }
