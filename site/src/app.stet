@@ -7,6 +7,7 @@ import ./controls/line_card { LineCard }
 import ./picture/scene { Scene }
 import ./rules/town { Town }
 import ./state/game
+import ./state/reel
 
 const config = site.Config { base: "./" }
 
@@ -25,7 +26,9 @@ view Page() {
 
 view Game(puzzle: Puzzle, town: Town) {
   <main class="game">
-    <div class="stage"><Scene town={town} seed={puzzle.number} on.move={game.play(value)}/></div>
+    <div class="stage">
+      <Scene town={town} motion={reel.showing} seed={puzzle.number} on.move={game.play(value)}/>
+    </div>
     <Guide town={town}/>
     <aside aria-label="Controls">
       <Tally puzzle={puzzle} town={town}/>

@@ -74,3 +74,37 @@ test "in the picture, the upper car takes a bucket and the wheel releases the pa
   wait(4s)
   expect gauges(tab) == ["4/4", "2/8"]
 }
+
+test "the water leaves the car only once it's down, and a light comes on as a rider gets home" {
+  tab = open_town(1)
+  tab.click("Line A, bucket 3")
+  wait(2s)
+  tab.click("Release line A")
+  wait(1s)
+  expect gauges(tab) == ["0/4", "3/8"] and tab.count(css(".stream")) == 0
+  wait(1s)
+  expect tab.count(css(".stream")) == 1 and tab.count(css(".house.lit")) == 0
+  wait(1s)
+  expect gauges(tab) == ["3/4", "3/8"] and tab.count(css(".stream")) == 0
+  expect tab.count(css(".house.lit")) == 2 and tab.count(css("#terrace-2 .house.lit")) == 2
+}
+
+test "a pair that's rolling ignores a second release, but other moves needn't wait" {
+  tab = open_town(1)
+  tab.click("Line A, bucket 3")
+  tab.double_click("Release line A")
+  expect not guide(tab).contains("won't move") and tab.texts(css("#forecast-0")) == ["rolling…"]
+  tab.click("Line B, bucket 1")
+  tab.click("Release line B")
+  expect tally(tab) == ["3/4", "2", "3"]
+  wait(6s)
+  expect gauges(tab) == ["2/4", "3/8"]
+}
+
+test "someone who prefers less motion sees the result at once" {
+  tab = open_town(1)
+  tab.set_reduced_motion(true)
+  tab.click("Line A, bucket 3")
+  tab.click("Release line A")
+  expect gauges(tab) == ["3/4", "3/8"]
+}

@@ -4,6 +4,7 @@ import ../names { line_letter, terrace_name }
 import ../picture/figure { Figure }
 import ../rules/town { Town }
 import ../state/game
+import ../state/reel
 import ./words { forecast }
 
 pub view LineCard(town: Town, index: Size) {
@@ -46,7 +47,9 @@ pub view LineCard(town: Town, index: Size) {
       on.click={game.play(:release(index))}
     >
       "Release"
-      <small id="forecast-{index}">{forecast(town, index)}</small>
+      <small id="forecast-{index}">
+        if reel.is_rolling(index) { "rolling…" } else { {forecast(town, index)} }
+      </small>
     </button>
   </fieldset>
 }

@@ -8,6 +8,11 @@ pub const seat_width = 22.0
 pub const plot_width = 48.0
 pub const shelter_width = 82.0
 
+// The height of one bucket in a cistern.
+pub const bucket_height = 11.0
+pub const cistern_middle = 48.0
+pub const pipe_depth = 37.0
+
 // Every rider lives in one of this many houses at the start of their street.
 pub const lived_in = 2
 

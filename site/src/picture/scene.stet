@@ -2,16 +2,19 @@
 import ../rules/town { Move, Town }
 import ./figure { Figure }
 import ./layout { Layout }
-import ./pose { at_rest }
+import ./motion { Motion, Stream }
+import ./pose { PairPose, at_rest }
 import ./scenery { Cliff, Sea, Sky }
 import ./street { Street }
-import ./terrace { Cistern, Ledge }
+import ./terrace { Cistern, Ledge, Pipe }
 import ./tram { Cable, Car, Track, Wheel }
 
-pub view Scene(town: Town, seed: Int, on.move: Move) {
+// While a motion is playing, the picture may be a few moves behind `town`.
+pub view Scene(town: Town, motion: Motion?, seed: Int, on.move: Move) {
   live layout = Layout(town)
-  live pose = at_rest(@layout, town)
-  live at_home = town.riders.filter(rider => rider.is_home())
+  live pose = motion?.pose(@layout) else at_rest(@layout, town)
+  live at_home = (motion?.before.riders else town.riders).filter(rider => rider.is_home())
+  live dusk = F64(@at_home.size) / F64(town.riders.size)
 
   <svg
     viewBox="0 0 {@layout.width()} {@layout.height()}"
@@ -20,19 +23,21 @@ pub view Scene(town: Town, seed: Int, on.move: Move) {
     role="img"
     aria-label="The town"
   >
-    <Sky layout={@layout} dusk={F64(@at_home.size) / F64(town.riders.size)}/>
-    <Cliff layout={@layout} seed={seed}/>
+    <Sky layout={@layout} dusk={@dusk}/>
+    <Cliff layout={@layout} seed={seed} dusk={@dusk}/>
     for terrace, cistern in town.cisterns key terrace {
-      <g class="terrace-{terrace}">
+      <g id="terrace-{terrace}" class="terrace-{terrace}">
         <Street
           layout={@layout}
           lines={town.lines}
           terrace={terrace}
           seed={seed}
           at_home={@at_home.count(rider => rider.home == terrace)}
-          is_night={town.is_everyone_home()}
+          is_night={@at_home.size == town.riders.size}
         />
+        <Ledge layout={@layout} terrace={terrace}/>
         if cistern.capacity > 0 {
+          <Pipe layout={@layout} lines={town.lines} terrace={terrace}/>
           <Cistern
             layout={@layout}
             terrace={terrace}
@@ -40,42 +45,55 @@ pub view Scene(town: Town, seed: Int, on.move: Move) {
             level={@pose.cisterns[terrace]}
           />
         }
-        <Ledge layout={@layout} terrace={terrace}/>
       </g>
     }
-    for index, line in town.lines key index {
-      pair = @pose.pairs[index]
-      <g id="line-{index}">
-        <Track layout={@layout} index={index} line={line}/>
-        <Cable layout={@layout} index={index} line={line} pair={pair}/>
-        for side, car in [pair.left, pair.right] key side {
-          is_upper = (side == 0) == line.is_left_car_up
-          <Car
-            line={line}
-            pose={car}
-            class.upper={is_upper}
-            on.click={if is_upper { on.move(:fill(index)) }}
-          />
-        }
-        <Wheel
-          layout={@layout}
-          index={index}
-          line={line}
-          pair={pair}
-          is_ready={town.refusal(:release(index)) is none}
-          on.click={on.move(:release(index))}
-        />
-      </g>
+    for index, pair in @pose.pairs key index {
+      <Tramway layout={@layout} town={town} index={index} pair={pair} on.move={on.move(value)}/>
     }
-    for index, rider in town.riders key index {
-      <g
-        class="rider"
-        transform={@pose.riders[index].at.translation()}
-        opacity={@pose.riders[index].opacity}
-      >
-        <Figure rider={rider} looks={index}/>
+    for index, pose in @pose.riders key index {
+      <g class="rider" transform={pose.at.translation()} opacity={pose.opacity}>
+        <Figure rider={town.riders[index]} looks={index}/>
       </g>
     }
     <Sea layout={@layout}/>
+    if motion is some(moving) {
+      for i, stream in moving.streams(@layout) key i { <Water stream={stream}/> }
+    }
   </svg>
+}
+
+view Tramway(layout: Layout, town: Town, index: Size, pair: PairPose, on.move: Move) {
+  live line = town.lines[index]
+
+  <g id="line-{index}">
+    <Track layout={layout} index={index} line={@line}/>
+    <Cable layout={layout} index={index} line={@line} pair={pair}/>
+    for side, car in [pair.left, pair.right] key side {
+      is_upper = (side == 0) == @line.is_left_car_up
+      <Car
+        line={@line}
+        pose={car}
+        class.upper={is_upper}
+        on.click={if is_upper { on.move(:fill(index)) }}
+      />
+    }
+    <Wheel
+      layout={layout}
+      index={index}
+      line={@line}
+      pair={pair}
+      is_ready={town.refusal(:release(index)) is none}
+      on.click={on.move(:release(index))}
+    />
+  </g>
+}
+
+view Water(stream: Stream) {
+  <g class="stream">
+    <path d={stream.path}/>
+    <path class="foam" d={stream.path}/>
+    if stream.splash is some(splash) {
+      <path class="foam" transform={splash.translation()} d="M-4 6q-8-30-26-6M4 6q8-30 26-6"/>
+    }
+  </g>
 }

@@ -10,6 +10,7 @@
 .downs.far { fill: #8db385 }
 .crags { fill: #4a2c35; opacity: 0.11 }
 .crags.lit { fill: #ffe9c4; opacity: 0.13 }
+.shadow { fill: #2a1c4d }
 .wave { fill: #1b6089 }
 .wave.back { fill: #3388ae }
 .sail { fill: #fff8e8 }

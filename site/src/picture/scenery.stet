@@ -58,9 +58,12 @@ fn scatter_stars() -> Text {
   path
 }
 
-pub view Cliff(layout: Layout, seed: Int) {
+pub view Cliff(layout: Layout, seed: Int, dusk: F64) {
   live top = layout.at(layout.terraces - 1, 0.0)
   live quay = layout.at(0, 0.0)
+  live rock = cliff_outline(@top, @quay, seed)
+  live far_downs = "M{@top.x + 160.0} {@top.y}q260-80 520-50t520-40v90z"
+  live near_downs = "M{@top.x + 20.0} {@top.y}q200-44 420-22t560-20v42z"
 
   <defs>
     <linearGradient id="rock" x2="0" y2="1">
@@ -72,11 +75,14 @@ pub view Cliff(layout: Layout, seed: Int) {
       <path d="M0 .5h36M0 10.5h36M9 0v10M27 10v10" stroke="#6f6465"/>
     </pattern>
   </defs>
-  <path class="downs far" d="M{@top.x + 160.0} {@top.y}q260-80 520-50t520-40t{far} 90z"/>
-  <path class="downs" d="M{@top.x + 20.0} {@top.y}q200-44 420-22t560-20t{far} 42z"/>
-  <path fill="url(#rock)" d={cliff_outline(@top, @quay, seed)}/>
+  <path class="downs far" d={@far_downs}/>
+  <path class="downs" d={@near_downs}/>
+  <path fill="url(#rock)" d={@rock}/>
   <path class="crags" d={crags(@top, @quay, seed)}/>
   <path class="crags lit" d={crags(@top, @quay, -seed)}/>
+  <g class="slow shadow" style.opacity={dusk * dusk * 0.55}>
+    for outline in [@far_downs, @near_downs, @rock] { <path d={outline}/> }
+  </g>
   <rect fill="url(#masonry)" x={@quay.x - 8.0} y={@quay.y} width={far} height="90"/>
 }
 

@@ -4,6 +4,7 @@
 .sign circle { fill: var(--terrace) }
 .numeral { fill: var(--ink); font-size: 16px; font-weight: 700; text-anchor: middle }
 .name { fill: var(--cream); font: 700 16px var(--font-heading) }
+.pipe { fill: none; stroke: #4f6f8c; stroke-width: 7; stroke-linejoin: round }
 .inside { fill: #2b3a52 }
 .water { fill: var(--water) }
 .mark { stroke: #fff; opacity: 0.35 }

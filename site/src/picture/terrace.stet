@@ -1,9 +1,7 @@
 // A terrace's ledge, its sign and its cistern.
 import ../names { terrace_name }
-import ./layout { Layout }
-
-// The height of one bucket in a cistern.
-const bucket_height = 11.0
+import ../rules/line { Line }
+import ./layout { Layout, bucket_height, car_width, cistern_middle, pipe_depth }
 
 pub view Ledge(layout: Layout, terrace: Size) {
   <g transform={layout.at(terrace, 0.0).translation()}>
@@ -20,11 +18,31 @@ pub view Ledge(layout: Layout, terrace: Size) {
 
 const arches = "M-8 6v22" + "h6a12 14 0 0 1 24 0".repeat(80) + "v-22z"
 
+// It joins the cistern to every line that stops at the terrace.
+pub view Pipe(layout: Layout, lines: List<Line>, terrace: Size) {
+  <path
+    class="pipe"
+    transform={layout.at(terrace, 0.0).translation()}
+    d="M{cistern_middle} 7V{pipe_depth}H{last_berth(layout, lines, terrace)}"
+  />
+}
+
+fn last_berth(layout: Layout, lines: [Line], terrace: Size) -> F64 {
+  var furthest = 0.0
+  for index, line in lines {
+    if line.top == terrace or line.bottom == terrace {
+      furthest = max(furthest, layout.tracks[index] + car_width(line) / 2.0 + 6.0)
+    }
+  }
+
+  furthest
+}
+
 // `level` is in buckets, and has a fraction while water is running.
 pub view Cistern(layout: Layout, terrace: Size, capacity: Size, level: F64) {
   live height = F64(capacity) * bucket_height
 
-  <g class="cistern" transform={layout.at(terrace, 14.0).translation()}>
+  <g class="cistern" transform={layout.at(terrace, cistern_middle - 34.0).translation()}>
     <rect class="inside" y={-@height} width="68" height={@height}/>
     <rect class="water" y={-level * bucket_height} width="68" height={level * bucket_height}/>
     for mark in 1..capacity { <path class="mark" d="M0 {F64(mark) * -bucket_height}h68"/> }

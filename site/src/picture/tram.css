@@ -1,6 +1,7 @@
 .bed { fill: #634944 }
 .sleepers { stroke: #94705a; stroke-width: 32; stroke-dasharray: 4 7 }
 .rails { stroke: #cfc4bb; stroke-width: 2.2 }
+.platform { fill: var(--terrace) }
 .beam, .hub { fill: var(--ink) }
 .cable { fill: none; stroke: #ffe2a3; stroke-width: 2.4; stroke-linejoin: round }
 .sheave { fill: var(--ink); stroke: #ffe2a3; stroke-width: 2.4 }

@@ -1,4 +1,5 @@
-// The parts of a line: its track, the wheel that its cable runs over, and its cars.
+// The parts of a line: its track, the wheel that its cable runs over, and its cars. Clicking one
+// is only a short cut for the buttons on the line's card, which is why they have no role.
 import ../names { line_letter }
 import ../rules/line { Line }
 import ./layout { Layout, Point, car_width, seat_width, slope, track_width }
@@ -28,6 +29,15 @@ pub view Track(layout: Layout, index: Size, line: Line) {
       <path class="sleepers" d="M{x} 8V{@length - 4.0}"/>
       <path class="rails" d="M{x - 11.0} 0V{@length}M{x + 11.0} 0V{@length}"/>
     }
+    for stop in [line.top, line.bottom] {
+      <rect
+        class="platform terrace-{stop}"
+        x={-@width / 2.0 - 1.0}
+        y={layout.at(stop, 0.0).y - @hub.y}
+        width={@width + 2.0}
+        height="7"
+      />
+    }
     <rect class="beam" x={-@width / 2.0 - 3.0} y="-8" width={@width + 6.0} height="16" rx="5"/>
   </g>
 }
@@ -46,7 +56,13 @@ pub view Cable(layout: Layout, index: Size, line: Line, pair: PairPose) {
 
 // It turns with the cable, and glows when the pair would move.
 pub view Wheel(layout: Layout, index: Size, line: Line, pair: PairPose, is_ready: Bool, ...g) {
-  <g class="wheel" class.ready={is_ready} transform={hub_of(layout, index, line).translation()} ...>
+  <g
+    role="presentation"
+    class="wheel"
+    class.ready={is_ready}
+    transform={hub_of(layout, index, line).translation()}
+    ...
+  >
     <circle class="halo" r="31"/>
     <g transform="rotate({pair.right.at.y * 2.4})">
       <circle class="rim" r="20"/>
@@ -63,7 +79,13 @@ pub view Car(line: Line, pose: CarPose, ...g) {
   live left = -@width / 2.0
   live pane = (@width - 8.0) / F64(line.tank)
 
-  <g class="car" class.express={line.is_express()} transform={pose.at.translation()} ...>
+  <g
+    role="presentation"
+    class="car"
+    class.express={line.is_express()}
+    transform={pose.at.translation()}
+    ...
+  >
     <path class="wheels" d="M{@left + 13.0} 27h0M{-@left - 13.0} 27h0"/>
     <rect
       class="body"

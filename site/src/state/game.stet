@@ -3,7 +3,9 @@ import router
 import worker
 import ../coast/coast { TownNumber }
 import ../coast/generator { Puzzle, generate }
+import ../picture/motion { Motion }
 import ../rules/town { Move, Town }
+import ./reel
 
 pub var puzzle: Puzzle? = none
 pub var moves: List<Move> = []
@@ -23,16 +25,25 @@ task open_town {
   @puzzle = none
   @moves = []
   @refused = none
+  reel.cut()
   @puzzle = await worker.run(() => generate(number)) else generate(number)
 }
 
-// Returns false if the rules refuse the move.
+// Returns whether the move was made.
 pub fn play(move: Move) -> ignorable Bool {
   before = @town else return false
   if before.is_everyone_home() { return false }
-  @refused = if before.refusal(move) is none { none } else { some(move) }
-  if @refused is not none { return false }
+
+  // A double click mustn't spend two releases.
+  if move is :release(line) and reel.is_rolling(line) { return false }
+  after = before.after([move]) else {
+    @refused = move
+    return false
+  }
+
+  @refused = none
   @moves.push(move)
+  reel.show(Motion { before, move, after })
   true
 }
 
