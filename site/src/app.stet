@@ -29,7 +29,7 @@ view Game(puzzle: Puzzle, town: Town) {
     <div class="stage">
       <Scene town={town} motion={reel.showing} seed={puzzle.number} on.move={game.play(value)}/>
     </div>
-    <Guide town={town}/>
+    <Guide town={town} number={puzzle.number}/>
     <aside aria-label="Controls">
       <Tally puzzle={puzzle} town={town}/>
       <Ledger town={town}/>

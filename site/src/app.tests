@@ -1,6 +1,6 @@
 // Town 1 has six buckets at the Gardens. Two riders at the Market and one at the Quay are going
 // there, and one is going from the Market down to the Quay. Line A is the upper line.
-import test_tabs { css, open_tab, wait }
+import test_tabs { BrowserTab, css, open_tab, wait }
 import ./playing { gauges, guide, ledger, open_town, send, tally }
 
 with test_tabs
@@ -107,4 +107,88 @@ test "someone who prefers less motion sees the result at once" {
   tab.click("Line A, bucket 3")
   tab.click("Release line A")
   expect gauges(tab) == ["3/4", "3/8"]
+}
+
+test "Undo takes back the pouring, then the turn before, even in the middle of a ride" {
+  tab = open_town(1)
+  expect tab.is_disabled("Undo") and tab.is_disabled("Start over")
+  tab.click("Line A, bucket 3")
+  tab.click("Release line A")
+  tab.click("Line B, bucket 2")
+  tab.click("Undo")
+  expect gauges(tab) == ["3/4", "3/8"] and tally(tab) == ["2/4", "1", "3"]
+  tab.click("Undo")
+  wait(1s)
+  expect gauges(tab) == ["0/4", "6/8"] and tally(tab) == ["0/4", "0", "3"]
+}
+
+test "Start over goes back to the beginning" {
+  tab = open_town(1)
+  send(tab, "A", 3)
+  send(tab, "B", 1)
+  tab.click("Start over")
+  expect ledger(tab) == ["6", "0", "0"] and tally(tab) == ["0/4", "0", "3"]
+}
+
+test "a dead end is announced, and Rewind goes back to just before the mistake" {
+  tab = open_town(1)
+  send(tab, "A", 3)
+  send(tab, "A", 2)  // This leaves one bucket at the top, and the last rider needs two.
+  send(tab, "B", 1)
+  expect guide(tab) == "There's no way to get everyone home from here."
+  tab.click("Rewind")
+  expect gauges(tab) == ["3/4", "3/8"] and tally(tab) == ["2/4", "1", "3"]
+}
+
+test "a hint follows the player through one release, and counts what's been wasted" {
+  tab = open_town(1)
+  tab.click("Hint")
+  expect guide(tab) == "Add 3 buckets to line A. You can finish in 3 releases."
+  expect tab.texts(css(".hinted .letter")) == ["A"]
+  tab.click("Line A, bucket 4")
+  expect guide(tab).starts_with("Pour 1 bucket from line A back into the Gardens cistern.")
+  tab.click("Line A, bucket 4")
+  expect guide(tab).starts_with("Release line A.")
+  send(tab, "A", 0)
+  expect tab.count(css(".hinted")) == 0
+
+  send(tab, "A", 1)
+  tab.click("Hint")
+  expect guide(tab) == "Add 1 bucket to line B. You can finish in 4 releases."
+}
+
+test "a hint says when to park water" {
+  tab = open_town(3)
+  send(tab, "A", 2)
+  tab.click("Line A, bucket 1")  // Line B needs three buckets, and its cistern is full with two.
+  expect tab.texts(css("#forecast-0")) == ["1 to the sea"]
+  tab.click("Hint")
+  expect guide(tab).starts_with("Park 1 bucket in line B, to make room in the Market cistern.")
+  tab.click("Line B, bucket 1")
+  expect tab.texts(css("#forecast-0")) == ["ready"]
+}
+
+test "doing just what the hints say finishes a large town at par" {
+  set_time_limit(120s)
+  tab = open_town(19)
+  while not tab.is_disabled("Hint") {
+    tab.click("Hint")
+    obey(tab, guide(tab))
+  }
+
+  expect tally(tab) == ["9/9", "13", "13"]
+}
+
+fn obey(tab: BrowserTab, hint: Str) {
+  match hint.replace(".", "").replace(",", "").split(' ').list() {
+    ["Release", "line", letter, ..] => send(tab, letter, 0)
+    [verb, count, _, _, "line", letter, ..] => {
+      full = tab.count(css(`[aria-label="Line ` + letter + `"] [aria-pressed=true]`))
+      change = count.to_int() else panic("the hint has no number")
+      tab.click(
+        "Line {letter}, bucket {if verb == "Pour" { full - change + 1 } else { full + change }}"
+      )
+    }
+    else => panic("the hint has another form")
+  }
 }

@@ -1,3 +1,14 @@
-footer { grid-area: guide; display: flex; align-items: center; gap: 8px 16px; min-height: 68px; padding: 4px 20px 12px; background: #1b6089; color: #fff }
+footer { grid-area: guide; display: flex; align-items: center; gap: 6px 16px; min-height: 80px; padding: 0 20px 14px; background: #1b6089; color: #fff }
 p { flex: 1; margin: 0; font-size: 16px; line-height: 1.35 }
-.trouble { color: #ffe08a; font-weight: 600 }
+strong { color: #ffe08a }
+.tools { display: flex; gap: 6px }
+button { min-width: 96px; border: 1px solid #ffffff40; background: #ffffff1c; color: #fff; outline-color: #fff }
+button:hover:enabled { background: #ffffff38 }
+button.urgent, button.urgent:hover:enabled { background: var(--brass); color: var(--ink) }
+
+/* The text keeps room for three lines, so that the buttons under it don't move. */
+@media (max-width: 900px) {
+  footer { flex-direction: column; align-items: stretch; padding: 0 12px 8px }
+  p { flex: none; min-height: 3lh; align-content: center; font-size: 14px; line-height: 1.25 }
+  button { flex: 1; min-height: 36px; padding-block: 0 }
+}

@@ -1,18 +1,40 @@
 // The strip under the picture, which says what just happened or what to do.
+import icons { Icon }
 import ../rules/town { Town }
 import ../state/game
-import ./words { explain_refusal }
+import ./words { advise, explain_refusal, lesson }
 
-pub view Guide(town: Town) {
+pub view Guide(town: Town, number: Int) {
   <footer>
     <p id="guide" role="status">
       if town.is_everyone_home() {
         "Everyone is home."
       } else if game.refused is some(move) and explain_refusal(town, move) is some(reason) {
-        <span class="trouble">{reason}</span>
+        <strong>{reason}</strong>
+      } else if game.is_dead_end {
+        <strong>"There's no way to get everyone home from here."</strong>
+      } else if game.hint is some(plan) and advise(town, plan) is some(advice) {
+        <strong>{advice}</strong>
+        " You can finish in {(town.releases + plan.turns.size).with_noun("release", "releases")}."
       } else {
-        "Get every rider to the terrace whose number they wear."
+        {lesson(number)}
       }
     </p>
+    <div class="tools">
+      <button disabled={game.moves.is_empty()} on.click={game.undo()}>
+        <Icon name={icons.undo_2}/>"Undo"
+      </button>
+      <button disabled={game.moves.is_empty()} on.click={game.start_over()}>
+        <Icon name={icons.rotate_ccw}/>"Start over"
+      </button>
+      <button
+        class.urgent={game.is_dead_end}
+        disabled={town.is_everyone_home()}
+        on.click={if game.is_dead_end { game.leave_dead_end() } else { game.ask_for_hint() }}
+      >
+        <Icon name={if game.is_dead_end { icons.life_buoy } else { icons.lightbulb }}/>
+        if game.is_dead_end { "Rewind" } else { "Hint" }
+      </button>
+    </div>
   </footer>
 }

@@ -41,3 +41,5 @@ h3 .muted { font-weight: 400 }
 .release { grid-area: 2 / 2 / 4; display: grid; place-content: center; gap: 0; height: auto; padding: 0; color: var(--muted-foreground); font-weight: 700 }
 .release small { color: inherit; font-size: 12px; font-weight: 400 }
 .release.ready { border-color: #c98f1f; background: var(--brass); color: var(--ink) }
+
+fieldset.hinted { border-color: var(--brass); box-shadow: 0 0 0 3px var(--brass) }

@@ -19,6 +19,7 @@ pub view LineCard(town: Town, index: Size) {
     aria-label="Line {@letter}"
     class.express={@line.is_express()}
     class.crowded={town.lines.size > 5}
+    class.hinted={game.hint?.moves.first()?.line() == index}
     disabled={town.is_everyone_home()}
   >
     <h3>

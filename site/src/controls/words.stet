@@ -1,6 +1,7 @@
 // The sentences that tell the player what's going on.
 import ../names { line_letter, terrace_name }
 import ../rules/town { Move, Town }
+import ../search/plan { Plan }
 
 pub fn buckets(count: Int) -> Text { count.with_noun("bucket", "buckets") }
 
@@ -25,4 +26,29 @@ pub fn forecast(town: Town, line: Size) -> Text {
     else return "needs {town.lower_weight(line) - town.upper_weight(line) + 1} more"
 
   if after.sea > town.sea { "{after.sea - town.sea} to the sea" } else { "ready" }
+}
+
+// Says what to do first, to follow a plan.
+pub fn advise(town: Town, plan: Plan) -> Text? {
+  (move, turn) = (try plan.moves.first(), try plan.turns.first())
+  line = town.lines[move.line()]
+  (letter, terrace) = (line_letter(move.line()), terrace_name(line.top))
+  amount = buckets(plan.moves.find_where(next => next != move) else plan.moves.size)
+  match move {
+    :release(_) => "Release line {letter}."
+    :fill(filled) if filled == turn.line => "Add {amount} to line {letter}."
+    :fill(_) => "Park {amount} in line {letter}, to make room in the {terrace} cistern."
+    :drain(_) => "Pour {amount} from line {letter} back into the {terrace} cistern."
+  }
+}
+
+// The first towns each teach one thing.
+pub table lesson(town_number: Int) -> Str {
+  1    => "Get each rider to the terrace whose number they wear. Fill line A's upper car until it's the heavier one, and release it."
+  2    => "A car empties into the cistern where it lands, so one descent pays for the next. Riders going down are free ballast."
+  3    => "A small cistern overflows. Park water in the car beside it, and there's room for more."
+  4    => "Order matters. Let riders gather at a landing, and one release lifts them all."
+  7    => "A porter with a barrel takes one seat, but weighs two buckets."
+  10   => "The red express skips a terrace. Riders take it first, unless it would run past their home."
+  else => "Get each rider to the terrace whose number they wear."
 }

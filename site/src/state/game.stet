@@ -5,6 +5,8 @@ import ../coast/coast { TownNumber }
 import ../coast/generator { Puzzle, generate }
 import ../picture/motion { Motion }
 import ../rules/town { Move, Town }
+import ../search/plan { Plan, solve }
+import ./history { back_to_safety, undone }
 import ./reel
 
 pub var puzzle: Puzzle? = none
@@ -13,7 +15,14 @@ pub var moves: List<Move> = []
 // The last move that was tried, if the rules refused it.
 pub var refused: Move? = none
 
+// A hint lasts until the next release.
+var wants_hint = false
+
 pub live town: Town? = @puzzle?.start.after(@moves)
+
+live best_plan: Plan? = if @town is some(town) { solve(town) } else { none }
+pub live is_dead_end = @town is not none and @best_plan is none
+pub live hint: Plan? = if @wants_hint { @best_plan } else { none }
 
 // The address names the town, so that it can be shared.
 live addressed = TownNumber.of(router.query("town")?.to_int() else 0)
@@ -23,9 +32,7 @@ task open_town {
 
   number = @addressed else 1
   @puzzle = none
-  @moves = []
-  @refused = none
-  reel.cut()
+  rewind_to([])
   @puzzle = await worker.run(() => generate(number)) else generate(number)
 }
 
@@ -42,6 +49,7 @@ pub fn play(move: Move) -> ignorable Bool {
   }
 
   @refused = none
+  if move is :release(_) { @wants_hint = false }
   @moves.push(move)
   reel.show(Motion { before, move, after })
   true
@@ -54,4 +62,24 @@ pub fn set_tank(line: Size, buckets: Int) {
   for _ in 0..(buckets - water).abs() {
     if not play(move) { return }
   }
+}
+
+pub fn ask_for_hint() {
+  @wants_hint = true
+  @refused = none
+}
+
+pub fn undo() { rewind_to(undone(@moves)) }
+
+pub fn start_over() { rewind_to([]) }
+
+pub fn leave_dead_end() {
+  rewind_to(back_to_safety((@puzzle else return).start, @moves))
+}
+
+fn rewind_to(take earlier: List<Move>) {
+  @moves = earlier
+  @refused = none
+  @wants_hint = false
+  reel.cut()
 }

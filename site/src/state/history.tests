@@ -1,0 +1,16 @@
+import ../rules/samples { hamlet, lower, upper }
+
+const first_turn: List<Move> = [:fill(upper), :release(upper)]
+
+test "undoing takes back a whole turn, or one that's only begun" {
+  expect undone([]) == [] and undone(first_turn) == []
+  expect undone(first_turn + [:fill(upper), :fill(lower)]) == first_turn
+  expect undone(first_turn + [:fill(lower), :release(lower)]) == first_turn
+}
+
+test "going back to safety undoes the mistake and all that came after it, and no more" {
+  mistake: List<Move> = [:fill(lower), :release(lower)]
+  town = hamlet([(0, 1)], water: 2)
+  expect back_to_safety(town, first_turn + mistake + first_turn) == first_turn
+  expect back_to_safety(town, first_turn) == first_turn
+}
