@@ -1,6 +1,7 @@
 import site
 import ./coast/coast { name_of, stretch_of }
 import ./coast/generator { Puzzle }
+import ./controls/finish { Finish }
 import ./controls/guide { Guide }
 import ./controls/ledger { Ledger }
 import ./controls/line_card { LineCard }
@@ -33,7 +34,11 @@ view Game(puzzle: Puzzle, town: Town) {
     <aside aria-label="Controls">
       <Tally puzzle={puzzle} town={town}/>
       <Ledger town={town}/>
-      for index in 0..town.lines.size { <LineCard town={town} index={index}/> }
+      if game.score is some(score) {
+        <Finish number={puzzle.number} score={score}/>
+      } else {
+        for index in 0..town.lines.size { <LineCard town={town} index={index}/> }
+      }
     </aside>
   </main>
 }

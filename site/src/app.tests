@@ -31,9 +31,13 @@ test "the first town, played to the end, with every figure read back" {
   expect ledger(tab) == ["5", "0", "1"] and tally(tab) == ["3/4", "2", "3"]
   expect tab.texts(css("#card-0 .lower .passenger")) == ["3"]
 
-  send(tab, "A", 2)
-  expect gauges(tab) == ["4/4", "1/8"] and tally(tab) == ["4/4", "3", "3"]
+  tab.click("Line A, bucket 2")
+  tab.click("Release line A")
   expect tab.is_disabled("Release line A") and tab.is_disabled("Line B, bucket 1")
+  wait(4s)
+  tab.click(css("#line-0 .car.upper"))
+  expect gauges(tab) == ["4/4", "1/8"] and tally(tab) == ["4/4", "3", "3"]
+  expect ledger(tab) == ["5", "0", "1"]
 }
 
 test "a level pair stays where it is, and the page says why" {

@@ -1,4 +1,5 @@
 // A town in play. The brief's three rules are claims here, and no other file can change a Town.
+import json { Json }
 import ./line { Line }
 import ./riders { Rider, are_well_seated, board, carry, is_nobody_left_out, load }
 
@@ -9,6 +10,7 @@ pub fn Cistern.room(self) -> Size { @capacity - @water }
 // Each move names a line. Filling and draining move one bucket, between the upper car and the
 // cistern beside it.
 pub type Move = fill(Size) | drain(Size) | release(Size)
+pub Move is Json
 
 pub fn Move.line(self) -> Size {
   match self {

@@ -1,8 +1,10 @@
 // The game in this tab. It keeps the moves that were made, and the town follows from them.
 import router
+import storage
 import worker
 import ../coast/coast { TownNumber }
 import ../coast/generator { Puzzle, generate }
+import ../coast/logbook { Logbook, Score }
 import ../picture/motion { Motion }
 import ../rules/town { Move, Town }
 import ../search/plan { Plan, solve }
@@ -24,16 +26,29 @@ live best_plan: Plan? = if @town is some(town) { solve(town) } else { none }
 pub live is_dead_end = @town is not none and @best_plan is none
 pub live hint: Plan? = if @wants_hint { @best_plan } else { none }
 
+// The score appears once the picture has shown the last rider home.
+pub live score: Score? = if reel.showing is none { final_score() } else { none }
+
+live saved = storage.slot("water-trams", Logbook {})
+pub live logbook = @saved.value
+
 // The address names the town, so that it can be shared.
 live addressed = TownNumber.of(router.query("town")?.to_int() else 0)
 
 task open_town {
   restart on @addressed
 
-  number = @addressed else 1
+  number = @addressed else {
+    router.replace("?town={@logbook.last_visited}")
+    return
+  }
+
   @puzzle = none
-  rewind_to([])
-  @puzzle = await worker.run(() => generate(number)) else generate(number)
+  @saved.change(it => it.last_visited = number)
+  made = await worker.run(() => generate(number)) else generate(number)
+  resumed = @logbook.unfinished.get(number) else []
+  @puzzle = made
+  jump_to(if made.start.after(resumed) is none { [] } else { resumed })
 }
 
 // Returns whether the move was made.
@@ -52,6 +67,7 @@ pub fn play(move: Move) -> ignorable Bool {
   if move is :release(_) { @wants_hint = false }
   @moves.push(move)
   reel.show(Motion { before, move, after })
+  save()
   true
 }
 
@@ -69,17 +85,31 @@ pub fn ask_for_hint() {
   @refused = none
 }
 
-pub fn undo() { rewind_to(undone(@moves)) }
+pub fn undo() { jump_to(undone(@moves)) }
 
-pub fn start_over() { rewind_to([]) }
+pub fn start_over() { jump_to([]) }
 
-pub fn leave_dead_end() {
-  rewind_to(back_to_safety((@puzzle else return).start, @moves))
-}
+pub fn leave_dead_end() { jump_to(back_to_safety((@puzzle else return).start, @moves)) }
 
-fn rewind_to(take earlier: List<Move>) {
-  @moves = earlier
+fn jump_to(take kept: List<Move>) {
+  @moves = kept
   @refused = none
   @wants_hint = false
   reel.cut()
+  save()
+}
+
+fn final_score() -> Score? {
+  end = try @town
+  if not end.is_everyone_home() { return none }
+  Score { releases: end.releases, par: (try @puzzle).par }
+}
+
+fn save() {
+  (number, played) = ((@puzzle else return).number, @moves)
+  if final_score() is some(earned) {
+    @saved.change(it => it.note_finish(number, earned))
+  } else {
+    @saved.change(it => it.note_moves(number, played))
+  }
 }

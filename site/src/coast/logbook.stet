@@ -1,0 +1,38 @@
+// What a player has done along the coast. It's kept in their browser.
+import json { Json }
+import ../rules/town { Move }
+import ./coast { TownNumber }
+
+pub data Score { releases: Int, par: Int }
+pub Score is Json
+
+pub fn Score.stars(self) -> Int {
+  if @releases <= @par { 3 } else if @releases == @par + 1 { 2 } else { 1 }
+}
+
+pub data Logbook {
+  last_visited: TownNumber = 1,
+  bests: Map<TownNumber, Score> = Map(),
+  unfinished: Map<TownNumber, List<Move>> = Map(),
+}
+
+pub Logbook is Json
+
+pub fn Logbook.note_moves(edit self, town: TownNumber, moves: [Move]) {
+  if moves.is_empty() { @unfinished.swap_remove(town) } else { @unfinished[town] = moves }
+}
+
+pub fn Logbook.note_finish(edit self, town: TownNumber, score: Score) {
+  claim @bests.get(town) is some(best) and best.releases <= score.releases
+
+  // Playing again never costs anyone a better score, here or in another town.
+  claim every number, was in old @bests {
+    @bests.get(number) is some(best) and best.releases <= was.releases
+  }
+
+  @unfinished.swap_remove(town)
+  if @bests.get(town) is some(best) and best.releases <= score.releases { return }
+  @bests[town] = score
+}
+
+expect [5, 6, 7, 20].map(releases => Score { releases, par: 5 }.stars()) == [3, 2, 1, 1]

@@ -1,0 +1,79 @@
+// Finishing towns, moving between them, and coming back later.
+import test_tabs { BrowserTab, css, open_tab, wait }
+import ./playing { gauges, ledger, open_town, send, tally }
+
+with test_tabs
+
+fn make_par(tab: BrowserTab) {
+  send(tab, "A", 3)
+  send(tab, "B", 1)
+  send(tab, "A", 2)
+}
+
+fn go_one_over(tab: BrowserTab) {
+  send(tab, "A", 3)
+  send(tab, "A", 1)
+  send(tab, "B", 1)
+  send(tab, "A", 2)
+}
+
+fn town_name(tab: BrowserTab) -> Text {
+  wait(100ms)
+  tab.texts(css(".tally h2")).join("")
+}
+
+test "making par earns three stars, and leads to a fresh game in the next town" {
+  tab = open_town(1)
+  make_par(tab)
+  expect tab.is_visible("Right on par") and tab.count(css(".finish .earned")) == 3
+  expect tab.count(css(".house:not(.lit)")) == 0
+  tab.click("On to Port Tremouth")
+  expect town_name(tab) == "Port Tremouth" and tally(tab) == ["0/4", "0", "3"]
+  tab.back()
+  expect town_name(tab) == "Polperrin" and tally(tab) == ["0/4", "0", "3"]
+}
+
+test "one release over par earns two stars, and the town can be played again" {
+  tab = open_town(1)
+  go_one_over(tab)
+  expect tab.is_visible("1 over par") and tab.count(css(".finish .earned")) == 2
+  expect tab.texts(css(".finish p")) == ["That took 4 releases. It can be done in 3."]
+  tab.click("Play again")
+  expect tally(tab) == ["0/4", "0", "3"]
+}
+
+test "a game survives a reload and a visit to another town, and so does an Undo" {
+  tab = open_town(1)
+  send(tab, "A", 3)
+  tab.click("Line B, bucket 1")
+  tab.visit("/?town=2")
+  expect town_name(tab) == "Port Tremouth"
+  tab.visit("/?town=1")
+  expect town_name(tab) == "Polperrin" and gauges(tab) == ["2/4", "3/8"]
+  tab.click("Undo")
+  tab.reload()
+  expect town_name(tab) == "Polperrin" and gauges(tab) == ["3/4", "3/8"]
+}
+
+test "an address that names no town opens the last one visited" {
+  _ = open_town(3)
+  tab = open_tab(each("/", "/?town=0", "/?town=1000", "/?town=pier"))
+  expect town_name(tab) == "Little Pencombe" and tab.address() == "/?town=3"
+}
+
+test "two tabs don't wipe out each other's games" {
+  (first, second) = (open_town(1), open_town(2))
+  first.click("Line A, bucket 2")
+  second.click("Line A, bucket 1")
+  first.reload()
+  expect town_name(first) == "Polperrin" and ledger(first) == ["4", "2", "0"]
+}
+
+test "a saved game that the rules refuse is dropped" {
+  tab = open_town(1)
+  tab.click("Line A, bucket 1")
+  saved = tab.stored(:local, "water-trams") else panic("nothing was saved")
+  tab.store(:local, "water-trams", saved.replace("fill", each("release", "nonsense")))
+  tab.reload()
+  expect town_name(tab) == "Polperrin" and ledger(tab) == ["6", "0", "0"]
+}
