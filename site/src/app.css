@@ -3,6 +3,8 @@
 header { display: flex; align-items: center; gap: 4px; height: 48px; padding: 0 12px 0 20px; background: var(--ink); color: var(--cream) }
 h1 { flex: 1; margin: 0; font-size: 22px; white-space: nowrap }
 h1 i { color: var(--brass); font-weight: 400 }
+header button { min-height: 36px; padding: 0 10px; border: 0; background: none; box-shadow: none; color: inherit; outline-color: #fff }
+header button:hover { background: #ffffff22 }
 
 .loading { display: grid; place-content: center; background: linear-gradient(#5fb0d8, #c4e2e2, #ffe0a8); color: var(--ink); font: italic 22px var(--font-heading) }
 

@@ -1,6 +1,8 @@
+import icons { Icon }
 import site
 import ./coast/coast { name_of, stretch_of }
 import ./coast/generator { Puzzle }
+import ./controls/chart { Chart }
 import ./controls/finish { Finish }
 import ./controls/guide { Guide }
 import ./controls/ledger { Ledger }
@@ -12,11 +14,15 @@ import ./state/reel
 
 const config = site.Config { base: "./" }
 
+var is_chart_open = false
+
 view Page() {
   <div class="app">
     <header>
       <h1>"Water Trams " <i>"on the Cliff"</i></h1>
+      <button on.click={@is_chart_open = true}><Icon name={icons.map}/>"Towns"</button>
     </header>
+    if @is_chart_open { <Chart on.close={@is_chart_open = false}/> }
     if game.puzzle is some(puzzle) and game.town is some(town) {
       <Game key={puzzle.number} puzzle={puzzle} town={town}/>
     } else {
@@ -31,7 +37,7 @@ view Game(puzzle: Puzzle, town: Town) {
       <Scene town={town} motion={reel.showing} seed={puzzle.number} on.move={game.play(value)}/>
     </div>
     <Guide town={town} number={puzzle.number}/>
-    <aside aria-label="Controls">
+    <aside aria-label="Controls" tabindex="-1">
       <Tally puzzle={puzzle} town={town}/>
       <Ledger town={town}/>
       if game.score is some(score) {

@@ -77,3 +77,37 @@ test "a saved game that the rules refuse is dropped" {
   tab.reload()
   expect town_name(tab) == "Polperrin" and ledger(tab) == ["6", "0", "0"]
 }
+
+test "the chart keeps the best of several tries" {
+  tab = open_town(1)
+  go_one_over(tab)
+  tab.click("Play again")
+  make_par(tab)
+  tab.click("Play again")
+  go_one_over(tab)
+  tab.reload()
+  tab.click("Towns")
+  expect tab.count(css("#town-1 .earned")) == 3 and tab.count(css(".chart .earned")) == 3
+  expect tab.is_visible("3 stars")
+}
+
+test "choosing a town in the middle of a ride closes the chart, and leaves the ride behind" {
+  tab = open_town(1)
+  tab.click("Line A, bucket 3")
+  tab.click("Release line A")
+  tab.click("Towns")
+  expect tab.count(css(".town")) == 18
+  tab.click(css("#town-7"))
+  expect town_name(tab) == "High Wrackgarth" and tab.count(css(".town")) == 0
+  expect gauges(tab) == ["0/4", "2/3", "7/8"] and tally(tab) == ["0/7", "0", "5"]
+}
+
+test "a town beyond the chart is listed once it's been begun" {
+  tab = open_town(1)
+  tab.click("Towns")
+  tab.click(each("Today's town", "Surprise me"))
+  name = town_name(tab)
+  tab.click("Line A, bucket 1")
+  tab.click("Towns")
+  expect tab.texts(css(".town b"))[18..] == [name]
+}

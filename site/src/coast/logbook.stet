@@ -18,6 +18,10 @@ pub data Logbook {
 
 pub Logbook is Json
 
+pub fn Logbook.towns_played(self) -> List<TownNumber> {
+  (@bests.keys() + @unfinished.keys().filter(town => not @bests.has(town))).sorted()
+}
+
 pub fn Logbook.note_moves(edit self, town: TownNumber, moves: [Move]) {
   if moves.is_empty() { @unfinished.swap_remove(town) } else { @unfinished[town] = moves }
 }
