@@ -25,3 +25,13 @@
 .terrace-2 { --terrace: #ff8573 }
 .terrace-3 { --terrace: #bfa3ff }
 .terrace-4 { --terrace: #f4f7fb }
+
+/* Pointing at a line's card lights up its track in the picture. */
+@media (hover: hover) {
+  main:has(#card-0:hover) #line-0,
+  main:has(#card-1:hover) #line-1,
+  main:has(#card-2:hover) #line-2,
+  main:has(#card-3:hover) #line-3,
+  main:has(#card-4:hover) #line-4,
+  main:has(#card-5:hover) #line-5 { --track-edge: #ffe08a }
+}

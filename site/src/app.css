@@ -26,3 +26,8 @@ dl div { display: block }
   h1 { font-size: 18px }
   .game { grid-template: "stage" min(42dvh, 90vw) "guide" auto "controls" minmax(0, 1fr) / minmax(0, 1fr) }
 }
+
+/* The labels are still there for a screen reader. */
+@media (max-width: 600px) {
+  header span { position: absolute; width: 1px; height: 1px; overflow: hidden; clip-path: inset(50%) }
+}

@@ -1,12 +1,16 @@
 import icons { Icon }
 import site
+import widgets/shortcuts
 import ./coast/coast { name_of, stretch_of }
 import ./coast/generator { Puzzle }
 import ./controls/chart { Chart }
 import ./controls/finish { Finish }
 import ./controls/guide { Guide }
+import ./controls/help { Basics, Help }
+import ./controls/keys
 import ./controls/ledger { Ledger }
 import ./controls/line_card { LineCard }
+import ./controls/words { describe_terrace }
 import ./picture/scene { Scene }
 import ./rules/town { Town }
 import ./state/game
@@ -15,13 +19,24 @@ import ./state/reel
 const config = site.Config { base: "./" }
 
 var is_chart_open = false
+var is_help_open = false
+var listener = shortcuts.Listener()
+
+live commands = keys.commands_for(game.town?.lines.size else 0)
 
 view Page() {
-  <div class="app">
+  <div
+    class="app"
+    on.keydown={if @listener.press(event, @commands) is some(order) { keys.obey(order) }}
+  >
     <header>
       <h1>"Water Trams " <i>"on the Cliff"</i></h1>
-      <button on.click={@is_chart_open = true}><Icon name={icons.map}/>"Towns"</button>
+      <button on.click={@is_chart_open = true}><Icon name={icons.map}/><span>"Towns"</span></button>
+      <button on.click={@is_help_open = true}>
+        <Icon name={icons.circle_question_mark}/><span>"How to play"</span>
+      </button>
     </header>
+    if @is_help_open { <Help on.close={@is_help_open = false}/> }
     if @is_chart_open { <Chart on.close={@is_chart_open = false}/> }
     if game.puzzle is some(puzzle) and game.town is some(town) {
       <Game key={puzzle.number} puzzle={puzzle} town={town}/>
@@ -35,6 +50,9 @@ view Game(puzzle: Puzzle, town: Town) {
   <main class="game">
     <div class="stage">
       <Scene town={town} motion={reel.showing} seed={puzzle.number} on.move={game.play(value)}/>
+      <ol id="terraces" class="sr-only" aria-label="Terraces">
+        for terrace in 0..town.cisterns.size { <li>{describe_terrace(town, terrace)}</li> }
+      </ol>
     </div>
     <Guide town={town} number={puzzle.number}/>
     <aside aria-label="Controls" tabindex="-1">
@@ -44,6 +62,7 @@ view Game(puzzle: Puzzle, town: Town) {
         <Finish number={puzzle.number} score={score}/>
       } else {
         for index in 0..town.lines.size { <LineCard town={town} index={index}/> }
+        if stretch_of(puzzle.number) == :coves { <Basics/> }
       }
     </aside>
   </main>

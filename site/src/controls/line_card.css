@@ -6,6 +6,7 @@ fieldset {
   gap: 3px 6px;
   min-width: 0;
   margin: 0;
+  scroll-margin: 8px;
   padding: 7px 10px 8px;
   border: 1px solid var(--border);
   border-radius: 12px;

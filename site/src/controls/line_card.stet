@@ -5,13 +5,20 @@ import ../picture/figure { Figure }
 import ../rules/town { Town }
 import ../state/game
 import ../state/reel
-import ./words { forecast }
+import ./words { describe_rider, forecast }
 
 pub view LineCard(town: Town, index: Size) {
   live line = town.lines[index]
   live letter = line_letter(index)
   live is_ready = town.refusal(:release(index)) is none
   live cells = max(town.upper_weight(index) - @line.water + @line.tank, town.lower_weight(index))
+  live is_hinted = game.hint?.moves.first()?.line() == index
+
+  task come_into_view {
+    run while @is_hinted
+
+    Window.scroll_into_view("card-{index}")
+  }
 
   <fieldset
     style.--cells={@cells}
@@ -19,7 +26,7 @@ pub view LineCard(town: Town, index: Size) {
     aria-label="Line {@letter}"
     class.express={@line.is_express()}
     class.crowded={town.lines.size > 5}
-    class.hinted={game.hint?.moves.first()?.line() == index}
+    class.hinted={@is_hinted}
     disabled={town.is_everyone_home()}
   >
     <h3>
@@ -61,13 +68,12 @@ view Stop(terrace: Size) {
 
 view Passengers(town: Town, index: Size, terrace: Size) {
   for i, rider in town.riders if rider.is_in_car(index, terrace) key i {
-    who = if rider.weight > 1 { "A porter" } else { "A rider" }
     <svg
       class="passenger"
       class.porter={rider.weight > 1}
       viewBox="-12 -38 24 36"
       role="img"
-      aria-label="{who} for the {terrace_name(rider.home)}"
+      aria-label={describe_rider(rider)}
     >
       <Figure rider={rider} looks={i} is_barrel_down={true}/>
     </svg>

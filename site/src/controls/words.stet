@@ -1,5 +1,6 @@
 // The sentences that tell the player what's going on.
 import ../names { line_letter, terrace_name }
+import ../rules/riders { Rider }
 import ../rules/town { Move, Town }
 import ../search/plan { Plan }
 
@@ -51,4 +52,24 @@ pub table lesson(town_number: Int) -> Str {
   7    => "A porter with a barrel takes one seat, but weighs two buckets."
   10   => "The red express skips a terrace. Riders take it first, unless it would run past their home."
   else => "Get each rider to the terrace whose number they wear."
+}
+
+// What the picture shows of a terrace and the cards don't, for someone who can't see it.
+pub fn describe_terrace(town: Town, terrace: Size) -> Text {
+  cistern = town.cisterns[terrace]
+  water = if cistern.capacity == 0 {
+    "no cistern"
+  } else {
+    "{cistern.water} of {buckets(cistern.capacity)}"
+  }
+
+  queue = town.riders
+    .filter(rider => rider.at == terrace and rider.aboard is none and not rider.is_home())
+    .map(rider => describe_rider(rider))
+  waiting = if queue.is_empty() { "" } else { " Waiting: {queue.join(", ")}." }
+  "The {terrace_name(terrace)} has {water}.{waiting}"
+}
+
+pub fn describe_rider(rider: Rider) -> Text {
+  "a {if rider.weight > 1 { "porter" } else { "rider" }} for the {terrace_name(rider.home)}"
 }

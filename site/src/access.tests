@@ -1,0 +1,53 @@
+// Playing by keyboard, by screen reader and on a phone.
+import test_tabs { css, wait }
+import ./playing { guide, ledger, open_town, tally }
+
+with test_tabs
+
+test "the keys fill, pour back, release, undo and ask for a hint" {
+  tab = open_town(1)
+  for key in ["a", "a", "a", "a", "p", "a", "c"] { tab.press(key) }
+  expect ledger(tab) == ["3", "3", "0"]
+  for key in ["shift+a", "b", "shift+b"] { tab.press(key) }
+  expect tally(tab) == ["3/4", "2", "3"]
+  for key in ["u", "h"] { tab.press(key) }
+  expect guide(tab).starts_with("Add 1 bucket to line B.")
+}
+
+test "keys don't reach the game while the help is open" {
+  tab = open_town(1)
+  tab.click("How to play")
+  expect tab.is_visible("Add a bucket to line A")
+  tab.press("a")
+  tab.press("escape")
+  expect not tab.is_visible("Add a bucket to line A") and ledger(tab) == ["6", "0", "0"]
+}
+
+test "a screen reader is told of each cistern, and of whoever is waiting" {
+  tab = open_town(19)
+  expect tab.texts(css("#terraces li")) == [
+    "The Quay has no cistern. Waiting: a rider for the Summit.",
+    "The Market has 1 of 4 buckets.",
+    "The Gardens has 3 of 3 buckets.",
+    "The Chapel has 2 of 2 buckets.",
+    "The Summit has 8 of 8 buckets.",
+  ]
+}
+
+test "a large town fits a phone, and a hint brings its line's card into view" {
+  set_time_limit(120s)
+  tab = open_town(19)
+  tab.resize(360, 740)
+  expect not tab.overflows_horizontally(css("html"))
+    and not tab.overflows_horizontally(css("aside"))
+  tab.scroll_by(css("aside"), 0.0, 2000.0)
+  tab.click("Hint")
+  wait(1s)
+  (card, panel) = (tab.bounding_box(css(".hinted")), tab.bounding_box(css("aside")))
+  expect panel.y <= card.y and card.y + card.height <= 740.0
+}
+
+test "clicking and reloading at random never breaks the page" {
+  set_time_limit(120s)
+  open_town(each(1, 10)).run_random_steps(60)
+}

@@ -1,0 +1,32 @@
+// The keyboard's commands.
+import widgets/shortcuts { Command, Keys }
+import ../names { line_letter }
+import ../rules/town { Move }
+import ../state/game
+
+pub type Order = play(Move) | undo | hint
+
+pub fn commands_for(lines: Size) -> List<Command<Order>> {
+  var commands = List<Command<Order>>()
+  for line in 0..lines {
+    letter = line_letter(line)
+    key = letter.lower_ascii()
+    commands.push(command(:play(:fill(line)), "Add a bucket to line {letter}", key))
+    commands.push(command(:play(:drain(line)), "Pour one back", "p {key}"))
+    commands.push(command(:play(:release(line)), "Release line {letter}", "shift+{key}"))
+  }
+
+  commands + [command(:undo, "Undo", "u"), command(:hint, "Hint", "h")]
+}
+
+fn command(id: Order, label: Str, keys: Str) -> Command<Order> {
+  Command { id, label, keys: Keys.of(keys) else panic("that isn't a shortcut") }
+}
+
+pub fn obey(order: Order) {
+  match order {
+    :play(move) => game.play(move)
+    :undo => game.undo()
+    :hint => game.ask_for_hint()
+  }
+}
