@@ -15,6 +15,7 @@ import ./picture/scene { Scene }
 import ./rules/town { Town }
 import ./state/game
 import ./state/reel
+import ./state/sounds
 
 const config = site.Config { base: "./" }
 
@@ -34,6 +35,10 @@ view Page() {
       <button on.click={@is_chart_open = true}><Icon name={icons.map}/><span>"Towns"</span></button>
       <button on.click={@is_help_open = true}>
         <Icon name={icons.circle_question_mark}/><span>"How to play"</span>
+      </button>
+      <button aria-pressed={sounds.is_on} on.click={sounds.toggle()}>
+        <Icon name={if sounds.is_on { icons.volume_2 } else { icons.volume_x }}/>
+        <span>"Sound"</span>
       </button>
     </header>
     if @is_help_open { <Help on.close={@is_help_open = false}/> }

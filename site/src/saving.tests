@@ -111,3 +111,11 @@ test "a town beyond the chart is listed once it's been begun" {
   tab.click("Towns")
   expect tab.texts(css(".town b"))[18..] == [name]
 }
+
+test "the sound stays off after a reload" {
+  tab = open_town(1)
+  expect tab.attribute("Sound", "aria-pressed") == "true"
+  tab.click("Sound")
+  tab.reload()
+  expect tab.attribute("Sound", "aria-pressed") == "false"
+}

@@ -10,6 +10,7 @@ import ../rules/town { Move, Town }
 import ../search/plan { Plan, solve }
 import ./history { back_to_safety, undone }
 import ./reel
+import ./sounds
 
 pub var puzzle: Puzzle? = none
 pub var moves: List<Move> = []
@@ -51,6 +52,12 @@ task open_town {
   jump_to(if made.start.after(resumed) is none { [] } else { resumed })
 }
 
+task celebrate {
+  run while @score is not none
+
+  sounds.celebrate()
+}
+
 // Returns whether the move was made.
 pub fn play(move: Move) -> ignorable Bool {
   before = @town else return false
@@ -60,6 +67,7 @@ pub fn play(move: Move) -> ignorable Bool {
   if move is :release(line) and reel.is_rolling(line) { return false }
   after = before.after([move]) else {
     @refused = move
+    sounds.refuse()
     return false
   }
 
@@ -67,6 +75,7 @@ pub fn play(move: Move) -> ignorable Bool {
   if move is :release(_) { @wants_hint = false }
   @moves.push(move)
   reel.show(Motion { before, move, after })
+  sounds.announce(move, after.lines[move.line()].water)
   save()
   true
 }
