@@ -175,6 +175,7 @@ test "a hint says when to park water" {
 test "doing just what the hints say finishes a large town at par" {
   set_time_limit(120s)
   tab = open_town(19)
+  tab.set_frame_rate(4)
   while not tab.is_disabled("Hint") {
     tab.click("Hint")
     obey(tab, guide(tab))

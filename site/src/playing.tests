@@ -1,9 +1,11 @@
 // Steps and questions that the page's tests share.
 import test_tabs { BrowserTab, css, open_tab, wait }
 
+// The sound is off, since the quick simulated browser has no audio.
 pub fn open_town(number: Int) -> BrowserTab {
   tab = open_tab("/?town={number}")
   tab.set_frame_rate(20)
+  tab.store(:local, "water-trams-muted", "true")
   wait(100ms)
   tab
 }

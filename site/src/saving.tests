@@ -79,6 +79,7 @@ test "a saved game that the rules refuse is dropped" {
 }
 
 test "the chart keeps the best of several tries" {
+  set_time_limit(120s)
   tab = open_town(1)
   go_one_over(tab)
   tab.click("Play again")
@@ -112,9 +113,13 @@ test "a town beyond the chart is listed once it's been begun" {
   expect tab.texts(css(".town b"))[18..] == [name]
 }
 
-test "the sound stays off after a reload" {
-  tab = open_town(1)
+test "a game plays through with the sound on, and it stays off after a reload" {
+  set_time_limit(120s)
+  tab = open_tab("/")
+  tab.set_frame_rate(5)
+  wait(100ms)
   expect tab.attribute("Sound", "aria-pressed") == "true"
+  make_par(tab)
   tab.click("Sound")
   tab.reload()
   expect tab.attribute("Sound", "aria-pressed") == "false"
