@@ -86,6 +86,18 @@ pub fn Town.make(edit self, move: Move) -> Bool {
         and load(old @riders, i, was.top) + was.water > load(old @riders, i, was.bottom))
   }
 
+  // The car that comes down empties at its landing, and the sea gets only what doesn't fit.
+  claim if result and move is :release(line) {
+    was = (old @lines)[line]
+    landing = (old @cisterns)[was.bottom]
+    @lines[line].water == 0
+      and @cisterns[was.bottom].water == min(landing.capacity, landing.water + was.water)
+      and @sea - old @sea == max(0, landing.water + was.water - landing.capacity)
+      and @releases == old @releases + 1
+  } else {
+    @sea == old @sea and @releases == old @releases
+  }
+
   // A rider moves exactly when their car does, and never ends up further from home.
   claim every i, was in old @riders {
     (@riders[i].at != was.at) == (result and move is :release(line) and was.aboard == line)

@@ -1,4 +1,5 @@
 import random
+import ../coast/generator { generate }
 import ../rules/line { Line }
 import ../rules/riders { Rider }
 import ../rules/samples { hamlet, lower, upper }
@@ -84,4 +85,10 @@ test "the search agrees with trying every move" {
 
   // Both answers have to be common, or the comparison says little.
   expect 100 < solved < 350
+}
+
+test "trying every move can't beat the par of a real town" {
+  set_time_limit(120s)
+  puzzle = generate(each(1..=12))
+  expect fewest_by_trying_everything(puzzle.start) == puzzle.par
 }
