@@ -24,6 +24,7 @@ test "the first town, played to the end, with every figure read back" {
 
   send(tab, "A", 0)
   expect gauges(tab) == ["3/4", "3/8"] and tally(tab) == ["2/4", "1", "3"]
+  expect guide(tab).ends_with("Use it again, to drive line B.")
 
   tab.click("Line B, bucket 1")
   expect tab.texts(css("#forecast-1")) == ["1 to the sea"]
@@ -139,7 +140,8 @@ test "a dead end is announced, and Rewind goes back to just before the mistake" 
   send(tab, "A", 3)
   send(tab, "A", 2)  // This leaves one bucket at the top, and the last rider needs two.
   send(tab, "B", 1)
-  expect guide(tab) == "There's no way to get everyone home from here."
+  expect guide(tab)
+    == "Not everyone can get home from here. There isn't enough water where it's needed."
   tab.click("Rewind")
   expect gauges(tab) == ["3/4", "3/8"] and tally(tab) == ["2/4", "1", "3"]
 }

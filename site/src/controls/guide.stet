@@ -2,7 +2,7 @@
 import icons { Icon }
 import ../rules/town { Town }
 import ../state/game
-import ./words { advise, explain_refusal, lesson }
+import ./words { advise, explain_dead_end, explain_refusal, lesson }
 
 pub view Guide(town: Town, number: Int) {
   <footer>
@@ -12,12 +12,13 @@ pub view Guide(town: Town, number: Int) {
       } else if game.refused is some(move) and explain_refusal(town, move) is some(reason) {
         <strong>{reason}</strong>
       } else if game.is_dead_end {
-        <strong>"There's no way to get everyone home from here."</strong>
+        <strong>"Not everyone can get home from here. "</strong>
+        {explain_dead_end(town)}
       } else if game.hint is some(plan) and advise(town, plan) is some(advice) {
         <strong>{advice}</strong>
         " You can finish in {(town.releases + plan.turns.size).with_noun("release", "releases")}."
       } else {
-        {lesson(number)}
+        {lesson(number, town.releases)}
       }
     </p>
     <div class="tools">

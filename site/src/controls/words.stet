@@ -3,6 +3,7 @@ import ../names { line_letter, terrace_name }
 import ../rules/riders { Rider }
 import ../rules/town { Move, Town }
 import ../search/plan { Plan }
+import ../search/timetable { stages_of }
 
 pub fn buckets(count: Int) -> Text { count.with_noun("bucket", "buckets") }
 
@@ -43,15 +44,25 @@ pub fn advise(town: Town, plan: Plan) -> Text? {
   }
 }
 
+// A dead end is the water's fault, unless even endless water wouldn't help.
+pub fn explain_dead_end(town: Town) -> Text {
+  if stages_of(town)[0].fewest is none {
+    "Sooner or later, a lower car will be too heavy for a full tank to lift."
+  } else {
+    "There isn't enough water where it's needed."
+  }
+}
+
 // The first towns each teach one thing.
-pub table lesson(town_number: Int) -> Str {
-  1    => "Get each rider to the terrace whose number they wear. Fill line A's upper car until it's the heavier one, and release it."
-  2    => "A car empties into the cistern where it lands, so one descent pays for the next. Riders going down are free ballast."
-  3    => "A small cistern overflows. Park water in the car beside it, and there's room for more."
-  4    => "Order matters. Let riders gather at a landing, and one release lifts them all."
-  7    => "A porter with a barrel takes one seat, but weighs two buckets."
-  10   => "The red express skips a terrace. Riders take it first, unless it would run past their home."
-  else => "Get each rider to the terrace whose number they wear."
+pub table lesson(town_number: Int, releases: Int) -> Str {
+  1  | 0 => "Get each rider to the terrace whose number they wear. Press line A's third bucket, then release it."
+  1  | 1 => "The water that you spent is now in the Market cistern. Use it again, to drive line B."
+  2  | _ => "Riders going down are free ballast. Each one in the upper car saves you a bucket."
+  3  | _ => "A small cistern overflows. Park water in the car beside it, and there's room for more."
+  4  | _ => "Order matters. Let riders gather at a landing, and one release lifts a whole carful."
+  7  | _ => "A porter with a barrel takes one seat, but weighs two buckets."
+  10 | _ => "The red express skips a terrace. Riders take it first, unless it would run past their home."
+  _  | _ => "Get each rider to the terrace whose number they wear."
 }
 
 // What the picture shows of a terrace and the cards don't, for someone who can't see it.
