@@ -1,6 +1,6 @@
 @import "stet/look";
 
-@palette { color: #1b6089; gray: warm }
+@palette { color: #1b6089; gray: cool }
 
 :root {
   --ink: #222b40;
@@ -16,8 +16,10 @@
 }
 
 @media (prefers-color-scheme: dark) {
-  :root { --paper: #1a2030; --over-par: #ff9a8a }
+  :root { --paper: #1a2030; --card: #232b3f; --over-par: #ff9a8a }
 }
+
+h1, h2, h3 { font-family: var(--font-heading) }
 
 /* A terrace shares its color with the riders who live there. */
 .terrace-0 { --terrace: #58d9b5 }

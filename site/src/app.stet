@@ -54,7 +54,13 @@ view Page() {
 view Game(puzzle: Puzzle, town: Town) {
   <main class="game">
     <div class="stage">
-      <Scene town={town} motion={reel.showing} seed={puzzle.number} on.move={game.play(value)}/>
+      <Scene
+        town={town}
+        motion={reel.showing}
+        seed={puzzle.number}
+        is_festive={game.score?.releases == puzzle.par}
+        on.move={game.play(value)}
+      />
       <ol id="terraces" class="sr-only" aria-label="Terraces">
         for terrace in 0..town.cisterns.size { <li>{describe_terrace(town, terrace)}</li> }
       </ol>

@@ -26,7 +26,8 @@ test "making par earns three stars, and leads to a fresh game in the next town" 
   tab = open_town(1)
   make_par(tab)
   expect tab.is_visible("Right on par") and tab.count(css(".finish .earned")) == 3
-  expect tab.count(css(".house:not(.lit)")) == 0
+  expect tab.count(css(".house:not(.lit)")) == 0 and tab.count(css(".burst")) == 5
+  expect tab.is_focused("On to Port Tremouth")
   tab.click("On to Port Tremouth")
   expect town_name(tab) == "Port Tremouth" and tally(tab) == ["0/4", "0", "3"]
   tab.back()
@@ -38,6 +39,7 @@ test "one release over par earns two stars, and the town can be played again" {
   go_one_over(tab)
   expect tab.is_visible("1 over par") and tab.count(css(".finish .earned")) == 2
   expect tab.texts(css(".finish p")) == ["That took 4 releases. It can be done in 3."]
+  expect tab.count(css(".burst")) == 0
   tab.click("Play again")
   expect tally(tab) == ["0/4", "0", "3"]
 }

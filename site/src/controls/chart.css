@@ -1,7 +1,7 @@
 .chart { width: 760px; max-width: calc(100vw - 16px) }
 header { display: flex; align-items: center; gap: 12px }
 h2 { flex: 1; margin: 0; font-size: 26px }
-section { display: grid; grid-template-columns: 180px 1fr; align-items: center; gap: 6px; margin: 0 }
+section { display: grid; grid-template-columns: 180px 1fr; align-items: center; gap: 6px; margin: 10px 0 0 }
 h3 { display: grid; margin: 0; font-size: 18px }
 h3 small { color: var(--muted-foreground); font: 13px var(--font-sans) }
 

@@ -1,6 +1,7 @@
 // The whole picture, from back to front.
 import ../rules/town { Move, Town }
 import ./figure { Figure }
+import ./fireworks { Fireworks }
 import ./layout { Layout }
 import ./motion { Motion, Stream }
 import ./pose { PairPose, at_rest }
@@ -10,7 +11,7 @@ import ./terrace { Cistern, Ledge, Pipe }
 import ./tram { Cable, Car, Track, Wheel }
 
 // While a motion is playing, the picture may be a few moves behind `town`.
-pub view Scene(town: Town, motion: Motion?, seed: Int, on.move: Move) {
+pub view Scene(town: Town, motion: Motion?, seed: Int, is_festive: Bool, on.move: Move) {
   live layout = Layout(town)
   live pose = motion?.pose(@layout) else at_rest(@layout, town)
   live at_home = (motion?.before.riders else town.riders).filter(rider => rider.is_home())
@@ -24,6 +25,7 @@ pub view Scene(town: Town, motion: Motion?, seed: Int, on.move: Move) {
     aria-label="The town"
   >
     <Sky layout={@layout} dusk={@dusk}/>
+    if is_festive { <Fireworks width={@layout.width()}/> }
     <Cliff layout={@layout} seed={seed} dusk={@dusk}/>
     for terrace, cistern in town.cisterns key terrace {
       <g id="terrace-{terrace}" class="terrace-{terrace}">

@@ -43,6 +43,13 @@ pub view Sky(layout: Layout, dusk: F64) {
   <g transform="translate(0 {@horizon})">
     <path class="headland" d="M-760 0l90-34 80 8 70-30 110 14 60 20 90-6 110 28z"/>
     <rect class="offing" x={-far} width={far * 2.0} height="200"/>
+    <rect
+      class="slow shadow"
+      style.opacity={dusk * dusk * 0.5}
+      x={-far}
+      width={far * 2.0}
+      height="200"
+    />
     <path class="glitter" d="M-112 9h84m-70 12h58m-66 14h36m12 0h22m-50 16h34m-24 18h16"/>
   </g>
 }

@@ -11,3 +11,8 @@
 .walls { stroke: #f0e0c4; stroke-width: 7; stroke-linecap: round }
 .gauge { fill: #9fe2ff; font-size: 21px; font-weight: 700; text-anchor: middle }
 .gauge tspan { fill: #c3cad8; font-size: 15px; font-weight: 400 }
+
+/* A phone draws the town small, but these have to stay readable. */
+@media (max-width: 900px) {
+  .reading { transform: translateY(-9px) scale(1.6) }
+}

@@ -48,8 +48,10 @@ pub view Cistern(layout: Layout, terrace: Size, capacity: Size, level: F64) {
     for mark in 1..capacity { <path class="mark" d="M0 {F64(mark) * -bucket_height}h68"/> }
     <path class="walls" d="M-3 {-@height - 2.0}V0M71 {-@height - 2.0}V0"/>
     <g transform="translate(34 {-@height - 21.0})">
-      <rect class="plate" x="-31" y="-14" width="62" height="28" rx="14"/>
-      <text class="gauge" y="7">{level.to_fixed(0)}<tspan>"/{capacity}"</tspan></text>
+      <g class="reading">
+        <rect class="plate" x="-31" y="-14" width="62" height="28" rx="14"/>
+        <text class="gauge" y="7">{level.to_fixed(0)}<tspan>"/{capacity}"</tspan></text>
+      </g>
     </g>
   </g>
 }
