@@ -199,3 +199,23 @@ fn obey(tab: BrowserTab, hint: Str) {
     else => panic("the hint has another form")
   }
 }
+
+fn place_of(tab: BrowserTab, selector: Str) -> Text? { tab.attribute(css(selector), "transform") }
+
+// The Gardens are at y = 150 and the Market at 300. Line A's tank is 46 wide, and holds four
+// buckets.
+test "the picture shows the water in the upper car, and the cars changing ends" {
+  tab = open_town(1)
+  tab.click("Line A, bucket 3")
+  wait(2s)
+  expect tab.attribute(css("#line-0 .car.upper .ballast"), "width") == "34.5"
+  expect tab.attribute(css("#line-0 .car:not(.upper) .ballast"), "width") == "0"
+  expect tab.attribute(css("#terrace-2 .water"), "height") == "33"
+  expect tab.texts(css(".wheel.ready")) == ["A"]
+  expect place_of(tab, "#line-0 .car.upper") == "translate(386.0 150.0)"
+
+  send(tab, "A", 0)
+  expect place_of(tab, "#line-0 .car:not(.upper)") == "translate(362.0 300.0)"
+  expect place_of(tab, "#line-0 .car.upper") == "translate(446.0 150.0)"
+  expect tab.count(css(`.rider[opacity="0"]`)) == 2
+}
