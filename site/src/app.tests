@@ -219,3 +219,10 @@ test "the picture shows the water in the upper car, and the cars changing ends" 
   expect place_of(tab, "#line-0 .car.upper") == "translate(446.0 150.0)"
   expect tab.count(css(`.rider[opacity="0"]`)) == 2
 }
+
+test "a porter weighs two, and takes two cells on the card" {
+  tab = open_town(19)
+  expect tab.texts(css("#card-2 .weight")) == ["2", "0"]
+  expect tab.texts(css("#card-2 .passenger")) == ["3"]
+  expect tab.texts(css(".passenger.porter")) == ["3", "5"]
+}

@@ -21,3 +21,11 @@ test "riders sit side by side in their car, the rest queue, and one who's home i
   expect pose.riders.all(rider => rider.at.y == car.y)
   expect pose.riders.map(rider => rider.opacity) == [1.0, 1.0, 1.0, 1.0, 0.0]
 }
+
+test "once the cars have changed ends, a rider who boards sits in the one that's there" {
+  crowd = hamlet([(2, 1), (2, 1), (2, 1), (2, 1)])
+  town = crowd.after([:release(upper)]) else panic("refused")
+  pose = at_rest(Layout(town), town)
+  car = pose.pairs[upper].right.at
+  expect pose.riders[3].at == Point { x: car.x - seat_width, y: 150.0 }
+}
