@@ -12,10 +12,14 @@ pub fn Rider.is_in_car(self, line: Int, terrace: Int) -> Bool { @aboard == line 
 
 // The weight of the riders in the car that a line has at this terrace.
 pub fn load(riders: [Rider], line: Int, terrace: Int) -> Int {
+  claim result == riders.filter(r => r.at == terrace and r.aboard == line).sum(r => r.weight)
+
   riders.sum(rider => if rider.is_in_car(line, terrace) { rider.weight } else { 0 })
 }
 
 pub fn head_count(riders: [Rider], line: Int, terrace: Int) -> Int {
+  claim result == riders.filter(r => r.at == terrace and r.aboard == line).size
+
   riders.count(rider => rider.is_in_car(line, terrace))
 }
 
@@ -39,8 +43,11 @@ fn would_board(lines: [Line], riders: [Rider], rider: Rider, line: Size) -> Bool
 // Nobody waits beside a free seat that's going their way.
 pub spec fn is_nobody_left_out(lines: [Line], riders: [Rider]) -> Bool {
   every rider in riders {
-    rider.aboard is not none
-      or every line in 0..lines.size { not would_board(lines, riders, rider, line) }
+    rider.aboard is not none or every index, line in lines {
+      if line.goes_toward(rider.at, rider.home) {
+        head_count(riders, index, rider.at) >= line.seats
+      }
+    }
   }
 }
 
