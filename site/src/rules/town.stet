@@ -58,6 +58,29 @@ pub fn Town.upper_weight(self, line: Size) -> Int {
 
 pub fn Town.lower_weight(self, line: Size) -> Int { load(@riders, line, @lines[line].bottom) }
 
+// All the water from this terrace upward, in cisterns and in cars.
+pub spec fn Town.water_from(self, terrace: Size) -> Int {
+  @cisterns[terrace..].sum(cistern => cistern.water)
+    + @lines.sum(line => if line.top >= terrace { line.water } else { 0 })
+}
+
+// The two have the same lines, cisterns and people, wherever the water and the riders have got to.
+pub spec fn Town.is_same_place(self, other: Town) -> Bool {
+  @lines.size == other.lines.size
+    and @cisterns.size == other.cisterns.size
+    and @riders.size == other.riders.size
+    and (every i, line in other.lines {
+      @lines[i].bottom == line.bottom
+        and @lines[i].top == line.top
+        and @lines[i].seats == line.seats
+        and @lines[i].tank == line.tank
+    })
+    and (every i, cistern in other.cisterns { @cisterns[i].capacity == cistern.capacity })
+    and every i, rider in other.riders {
+      @riders[i].home == rider.home and @riders[i].weight == rider.weight
+    }
+}
+
 // Why a move can't be made now, or none if it can.
 pub fn Town.refusal(self, move: Move) -> Refusal? {
   line = @lines.get(move.line()) else return :no_such_line
@@ -77,7 +100,35 @@ pub fn Town.make(edit self, move: Move) -> Bool {
   claim result == (old @refusal(move) is none)
   claim result or identical(self, old self)
   claim @buckets == old @buckets and @sea >= old @sea
-  claim @lines.size == old @lines.size and @riders.size == old @riders.size
+  claim @is_same_place(old self)
+  claim if result { move.line() < @lines.size }
+
+  // A bucket is poured exactly when there's one to take, and room for it.
+  claim every i, was in old @lines {
+    beside = (old @cisterns)[was.top]
+    (if move == :fill(i) { result == (beside.water > 0 and was.water < was.tank) })
+      and if move == :drain(i) { result == (was.water > 0 and beside.water < beside.capacity) }
+  }
+
+  // It goes between the line's upper car and the cistern beside it.
+  claim if result and move is :fill(line) | :drain(line) {
+    was = (old @lines)[line]
+    poured = if move is :fill(_) { 1 } else { -1 }
+    @lines[line].water == was.water + poured
+      and @cisterns[was.top].water == (old @cisterns)[was.top].water - poured
+      and @riders == old @riders
+  }
+
+  // A move leaves every other line and cistern alone.
+  claim every i, was in old @lines { i == move.line() or @lines[i] == was }
+  claim if result {
+    line = @lines[move.line()]
+    used = if move is :release(_) { line.bottom } else { line.top }
+    every terrace, was in old @cisterns { terrace == used or @cisterns[terrace] == was }
+  }
+
+  // Water never comes back up.
+  claim every terrace in 0..@cisterns.size { @water_from(terrace) <= old @water_from(terrace) }
 
   // A pair moves exactly when it's released with its upper car the heavier.
   claim every i, was in old @lines {
