@@ -22,6 +22,7 @@ From the brief:
 Where the brief was silent:
 - A rider weighs one bucket, and a porter two. Cars have two or three seats.
 - A car that would run past someone's terrace counts as going away from it. Riders take the free seat that goes furthest, and stay in it.
+- A town's riders have a fixed order. If more want a car than it has seats, the earlier ones board, however long the others have waited and whatever they weigh. The picture draws each queue in that order, from the tracks outward.
 - Cisterns overflow into the sea, and the Quay has none.
 - Water can be poured back, or parked in a car to make room in the cistern. The par allows for that.
 

@@ -16,6 +16,8 @@ pub fn Line.is_express(self) -> Bool { @top - @bottom > 1 }
 
 // Where the car that stands at this end will arrive.
 pub fn Line.other_end(self, terrace: Size) -> Size {
+  claim if terrace == @top or terrace == @bottom { result + terrace == @top + @bottom }
+
   if terrace == @top { @bottom } else { @top }
 }
 

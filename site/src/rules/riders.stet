@@ -51,10 +51,51 @@ pub spec fn is_nobody_left_out(lines: [Line], riders: [Rider]) -> Bool {
   }
 }
 
+// Of two lines, a rider prefers the one that goes further, or else the one that's listed first.
+spec fn is_preferred(lines: [Line], line: Size, other: Size) -> Bool {
+  lead = (lines[line].top - lines[line].bottom) - (lines[other].top - lines[other].bottom)
+  lead > 0 or (lead == 0 and line <= other)
+}
+
+spec fn has_seat_for(lines: [Line], riders: [Rider], rider: Rider, line: Size) -> Bool {
+  line < lines.size
+    and lines[line].goes_toward(rider.at, rider.home)
+    and riders.count(other => other.aboard == line and other.at == rider.at) < lines[line].seats
+}
+
+// A rider who has a seat keeps it. One who's waiting takes the best that's free, if any is.
+spec fn has_had_turn(lines: [Line], riders: [Rider], was: Rider, now: Rider) -> Bool {
+  if was.aboard is not none { return now == was }
+  now == Rider { ..was, aboard: now.aboard }
+    and (if now.aboard is some(line) { has_seat_for(lines, riders, was, line) })
+    and every other in 0..lines.size {
+      if has_seat_for(lines, riders, was, other) {
+        now.aboard is some(line) and is_preferred(lines, line, other)
+      }
+    }
+}
+
+// The whole rule for boarding: each rider has their turn, after those before them in the list.
+pub spec fn have_boarded(lines: [Line], before: [Rider], after: [Rider]) -> Bool {
+  opaque
+
+  claim if result { after.size == before.size }
+
+  after.size == before.size and every i in 0..before.size {
+    has_had_turn(lines, after[..i] + before[i..], before[i], after[i])
+  }
+}
+
 // A rider takes the free seat that goes furthest toward home.
 fn choose_line(lines: [Line], riders: [Rider], rider: Rider) -> Size? {
   claim if result is some(line) {
     line < lines.size and would_board(lines, riders, rider, line)
+  }
+
+  claim if result is some(line) {
+    every other in 0..lines.size {
+      if would_board(lines, riders, rider, other) { is_preferred(lines, line, other) }
+    }
   }
 
   claim if result is none {
@@ -63,6 +104,18 @@ fn choose_line(lines: [Line], riders: [Rider], rider: Rider) -> Size? {
 
   var choice: Size? = none, longest = 0
   for index, line in lines {
+    invariant if choice is some(best) {
+      best < index and longest == lines[best].top - lines[best].bottom
+    } else {
+      longest == 0
+    }
+
+    invariant every other in 0..index {
+      if would_board(lines, riders, rider, other) {
+        choice is some(best) and is_preferred(lines, best, other)
+      }
+    }
+
     if would_board(lines, riders, rider, index) and line.top - line.bottom > longest {
       choice = index
       longest = line.top - line.bottom
@@ -78,10 +131,47 @@ pub fn board(lines: [Line], edit riders: List<Rider>) {
   claim are_well_seated(lines, riders) and is_nobody_left_out(lines, riders)
   claim riders.size == old riders.size
   claim every i, was in old riders { riders[i] == Rider { ..was, aboard: riders[i].aboard } }
+  claim have_boarded(lines, old riders, riders)
 
-  for i in 0..riders.size {
-    if riders[i].aboard is none { riders[i].aboard = choose_line(lines, riders, riders[i]) }
+  // Nobody loses a seat that they have.
+  claim every i, was in old riders { was.aboard is none or riders[i] == was }
+
+  // Nobody is left behind while someone later in the list takes a seat that would have suited them.
+  claim every later, was in old riders {
+    if was.aboard is none and riders[later].aboard is some(line) {
+      every earlier in 0..later {
+        riders[earlier].aboard is not none
+          or riders[earlier].at != was.at
+          or not lines[line].goes_toward(was.at, riders[earlier].home)
+      }
+    }
   }
+
+  spec before = riders
+  for i in 0..riders.size {
+    invariant riders[i..] == before[i..]
+    invariant every done in 0..i {
+      has_had_turn(lines, riders[..done] + before[done..], before[done], riders[done])
+    }
+
+    spec seen = riders
+    prove riders[..i] + before[i..] == seen
+    if riders[i].aboard is none { riders[i].aboard = choose_line(lines, riders, riders[i]) }
+    prove has_had_turn(lines, seen, before[i], riders[i])
+    prove every done in 0..=i { riders[..done] == seen[..done] }
+  }
+}
+
+// The riders just after a line's cars have changed ends, and everyone in them has got out.
+pub spec fn set_down(lines: [Line], riders: [Rider], line: Size) -> [Rider] {
+  require line < lines.size
+  claim result.size == riders.size
+
+  riders.map(rider => if rider.aboard == line {
+    Rider { ..rider, at: lines[line].other_end(rider.at), aboard: none }
+  } else {
+    rider
+  })
 }
 
 // Takes the riders of both of a line's cars to the other end, where they change by themselves.
@@ -96,6 +186,9 @@ pub fn carry(lines: [Line], edit riders: List<Rider>, line: Size) {
       and riders[i].at == if was.aboard == line { lines[line].other_end(was.at) } else { was.at }
   }
 
+  claim every i, was in old riders { was.aboard is none or was.aboard == line or riders[i] == was }
+  claim have_boarded(lines, set_down(lines, old riders, line), riders)
+
   for edit rider in riders {
     if rider.aboard == line {
       rider.at = lines[line].other_end(rider.at)
@@ -103,5 +196,6 @@ pub fn carry(lines: [Line], edit riders: List<Rider>, line: Size) {
     }
   }
 
+  prove riders == set_down(lines, old riders, line)
   board(lines, edit riders)
 }

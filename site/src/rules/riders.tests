@@ -40,3 +40,26 @@ test "a heavy rider takes one seat and weighs two buckets" {
   expect head_count(riders, lower, 0) == 2
   expect (load(riders, lower, 0), load(riders, lower, 1)) == (3, 0)
 }
+
+test "when there are too few seats, the order of the list decides what the car weighs" {
+  (light, porter) = (Rider { at: 0, home: 1 }, Rider { at: 0, home: 1, weight: 2 })
+  var porter_first: List<Rider> = [porter, light, light]
+  var porter_last: List<Rider> = [light, light, porter]
+  board(network, edit porter_first)
+  board(network, edit porter_last)
+  expect (load(porter_first, lower, 0), load(porter_last, lower, 0)) == (3, 2)
+}
+
+test "someone earlier in the list unseats nobody, but boards ahead of one who has waited longer" {
+  var riders = seated([(0, 2), (0, 2), (1, 2), (1, 2), (1, 2), (1, 2)])
+  carry(network, edit riders, lower)
+  expect riders.map(rider => rider.aboard) == [express, none, upper, upper, none, none]
+  carry(network, edit riders, upper)
+  expect riders.map(rider => rider.aboard) == [express, upper, none, none, upper, none]
+}
+
+test "a rider stays in the stopping car when a seat comes free on the express" {
+  var riders = seated([(0, 2), (0, 2)])
+  carry(network, edit riders, express)
+  expect riders.map(rider => rider.aboard) == [none, lower]
+}

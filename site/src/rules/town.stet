@@ -1,7 +1,9 @@
 // A town in play. The brief's three rules are claims here, and no other file can change a Town.
 import json { Json }
 import ./line { Line }
-import ./riders { Rider, are_well_seated, board, carry, is_nobody_left_out, load }
+import ./riders {
+  Rider, are_well_seated, board, carry, have_boarded, is_nobody_left_out, load, set_down,
+}
 
 pub data Cistern { capacity: Size, water: Size = 0 } where water <= capacity
 
@@ -157,6 +159,16 @@ pub fn Town.make(edit self, move: Move) -> Bool {
   claim every i, was in old @riders {
     @riders[i].home == was.home
       and (was.at <= @riders[i].at <= was.home or was.home <= @riders[i].at <= was.at)
+  }
+
+  // A rider keeps their seat until their car has arrived.
+  claim every i, was in old @riders {
+    if was.aboard is some(line) and move != :release(line) { @riders[i] == was }
+  }
+
+  // Those who arrive get out, and then take their turn with those who were waiting.
+  claim if result and move is :release(line) {
+    have_boarded(old @lines, set_down(old @lines, old @riders, line), @riders)
   }
 
   if @refusal(move) is not none { return false }
