@@ -45,6 +45,17 @@ pub fn in_cisterns(cisterns: [Cistern]) -> Int { cisterns.sum(cistern => cistern
 
 pub fn Town.new(cisterns: [Cistern], lines: [Line], commuters: [Rider]) -> Town {
   require lines.all(line => line.top < cisterns.size and line.water == 0)
+  claim result.cisterns == cisterns and result.lines == lines
+  claim result.buckets == cisterns.sum(cistern => cistern.water)
+  claim result.sea == 0 and result.releases == 0
+
+  // Everyone starts where they were put, and then looks for a seat.
+  claim result.riders.size == commuters.size
+  claim every i, given in commuters {
+    result.riders[i] == Rider { ..given, aboard: result.riders[i].aboard }
+  }
+
+  claim have_boarded(lines, commuters.map(rider => Rider { ..rider, aboard: none }), result.riders)
 
   var riders = commuters.map(rider => Rider { ..rider, aboard: none })
   board(lines, edit riders)
@@ -52,7 +63,11 @@ pub fn Town.new(cisterns: [Cistern], lines: [Line], commuters: [Rider]) -> Town 
   Town { cisterns, lines, riders, sea: 0, buckets, releases: 0 }
 }
 
-pub fn Town.is_everyone_home(self) -> Bool { @riders.all(rider => rider.is_home()) }
+pub fn Town.is_everyone_home(self) -> Bool {
+  claim result == every rider in @riders { rider.at == rider.home }
+
+  @riders.all(rider => rider.is_home())
+}
 
 pub fn Town.upper_weight(self, line: Size) -> Int {
   load(@riders, line, @lines[line].top) + @lines[line].water
@@ -181,10 +196,38 @@ pub fn Town.make(edit self, move: Move) -> Bool {
   true
 }
 
+// A claim can't call `make`, which edits the town, so it calls this.
+pub fn Town.after_one(self, move: Move) -> Town? {
+  var town = self
+  if town.make(move) { town } else { none }
+}
+
+// Each move is made once, on the town that those before it have left.
+pub spec fn Town.played(self, moves: [Move]) -> Town? {
+  last = moves.last() else return self
+  (try @played(moves[..moves.size - 1])).after_one(last)
+}
+
 // The town after these moves, or none if one of them is refused.
 pub fn Town.after(self, moves: [Move]) -> Town? {
+  claim result == @played(moves)
+
+  // What holds for one move holds for a whole game.
+  claim if result is some(end) {
+    end.is_same_place(self)
+      and end.buckets == @buckets
+      and end.sea >= @sea
+      and end.releases == @releases + moves.count(move => move is :release(_))
+  }
+
+  claim if result is some(end) {
+    every terrace in 0..@cisterns.size { end.water_from(terrace) <= @water_from(terrace) }
+  }
+
   var town = self
-  for move in moves {
+  for done, move in moves {
+    invariant @played(moves[..done]) == town
+
     if not town.make(move) { return none }
   }
 
