@@ -174,6 +174,11 @@ pub spec fn set_down(lines: [Line], riders: [Rider], line: Size) -> [Rider] {
   })
 }
 
+// How many terraces the riders have still to travel, between them.
+pub spec fn distance_left(riders: [Rider]) -> Int {
+  riders.sum(rider => (rider.home - rider.at).abs())
+}
+
 // Takes the riders of both of a line's cars to the other end, where they change by themselves.
 pub fn carry(lines: [Line], edit riders: List<Rider>, line: Size) {
   require line < lines.size
@@ -188,6 +193,11 @@ pub fn carry(lines: [Line], edit riders: List<Rider>, line: Size) {
 
   claim every i, was in old riders { was.aboard is none or was.aboard == line or riders[i] == was }
   claim have_boarded(lines, set_down(lines, old riders, line), riders)
+
+  // Unless both cars are empty, somebody gets nearer to home.
+  claim if is_nobody_left_out(lines, old riders) {
+    riders == old riders or distance_left(riders) < distance_left(old riders)
+  }
 
   for edit rider in riders {
     if rider.aboard == line {
