@@ -209,3 +209,22 @@ pub fn carry(lines: [Line], edit riders: List<Rider>, line: Size) {
   prove riders == set_down(lines, old riders, line)
   board(lines, edit riders)
 }
+
+// The rule for boarding leaves nothing open, and doesn't look at the water.
+pub proof fn boarding_is_decided(
+  lines: [Line],
+  others: [Line],
+  before: [Rider],
+  a: [Rider],
+  b: [Rider],
+) {
+  require others.size == lines.size
+  require every i, line in lines {
+    others[i].bottom == line.bottom and others[i].top == line.top and others[i].seats == line.seats
+  }
+
+  require have_boarded(lines, before, a) and have_boarded(others, before, b)
+  claim a == b
+
+  prove every i in 0..=before.size { a[..i] == b[..i] }
+}

@@ -208,6 +208,11 @@ pub spec fn Town.played(self, moves: [Move]) -> Town? {
   (try @played(moves[..moves.size - 1])).after_one(last)
 }
 
+// The rules allow all of these moves, and they get everyone home.
+pub spec fn Town.is_finished_by(self, moves: [Move]) -> Bool {
+  @played(moves) is some(end) and every rider in end.riders { rider.at == rider.home }
+}
+
 // The town after these moves, or none if one of them is refused.
 pub fn Town.after(self, moves: [Move]) -> Town? {
   claim result == @played(moves)
