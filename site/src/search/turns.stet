@@ -3,7 +3,7 @@
 // Pouring is free, so the water in a cistern and in the cars that stand beside it counts as one
 // stock. That includes the trick of parking water in a car, so that a cistern won't overflow.
 import ../rules/town { Town }
-import ./timetable { Run, stages_of }
+import ./timetable { Run, Stage, stages_of }
 
 // One release, and the buckets that go down with it.
 pub data Turn { line: Size, water: Int }
@@ -15,36 +15,56 @@ data Position { stage: Size, stocks: List<Int> }
 
 data Visit { position: Position, releases: Int, came_by: (Size, Turn)? }
 
+// `best` has the fewest releases by which each position has been reached.
+type Search {
+  visits: List<Visit>,
+  best: Map<Position, Int> = Map(),
+  frontier: Frontier = Frontier {},
+}
+
 pub fn shortest(town: Town) -> List<Turn>? {
   (stages, stores) = (stages_of(town), stores_of(town))
   start = Position { stage: 0, stocks: stocks_of(town) }
-  var visits: List<Visit> = [Visit { position: start, releases: 0, came_by: none }]
-  var best = Map<Position, Int>()
-  var frontier = Frontier {}
-  frontier.push(try stages[0].fewest, 0)
+  var search = Search { visits: [Visit { position: start, releases: 0, came_by: none }] }
+  search.frontier.push(try stages[0].fewest, 0)
+  goal = try search.find_goal(town, stores, stages)
+  turns_to(search.visits, goal)
+}
 
-  while frontier.pop() is some(at) {
-    Visit { position, releases, .. } = copy visits[at]
-    if stages[position.stage].fewest == 0 { return turns_to(visits, at) }
-    if best.get(position) is some(fewer) and fewer < releases { continue }
-
-    for run in stages[position.stage].runs {
-      rest = stages[run.next].fewest else continue
-      (least, most) = water_range(town, stores, position.stocks, run)
-
-      // The last one in is tried first, so a plan tends to use no more water than it needs.
-      for water in reverse least..=most {
-        turn = Turn { line: run.line, water }
-        next = Position { stage: run.next, stocks: flow(town, stores, position.stocks, turn) }
-        if best.get(next) is some(known) and known <= releases + 1 { continue }
-        best[next] = releases + 1
-        frontier.push(releases + 1 + rest, visits.size)
-        visits.push(Visit { position: next, releases: releases + 1, came_by: (at, turn) })
-      }
-    }
+// Returns the first visit at which everyone is home.
+fn Search.find_goal(edit self, town: Town, stores: [Store], stages: [Stage]) -> Size? {
+  while @frontier.pop() is some(at) {
+    Visit { position, releases, .. } = @visits[at]
+    if stages[position.stage].fewest == 0 { return at }
+    if @best.get(position) is some(fewer) and fewer < releases { continue }
+    @expand(town, stores, stages, at)
   }
 
   none
+}
+
+// Tries each turn that can be taken from a visit.
+fn Search.expand(edit self, town: Town, stores: [Store], stages: [Stage], at: Size) {
+  Visit { position, releases, .. } = copy @visits[at]
+  for run in stages[position.stage].runs {
+    rest = stages[run.next].fewest else continue
+    (least, most) = water_range(town, stores, position.stocks, run)
+
+    // The last one in is tried first, so a plan tends to use no more water than it needs.
+    for water in reverse least..=most {
+      turn = Turn { line: run.line, water }
+      next = Position { stage: run.next, stocks: flow(town, stores, position.stocks, turn) }
+      @offer(Visit { position: next, releases: releases + 1, came_by: (at, turn) }, rest)
+    }
+  }
+}
+
+// Keeps a visit for later, unless its position has already been reached as quickly.
+fn Search.offer(edit self, take visit: Visit, rest: Int) {
+  if @best.get(visit.position) is some(known) and known <= visit.releases { return }
+  @best[visit.position] = visit.releases
+  @frontier.push(visit.releases + rest, @visits.size)
+  @visits.push(visit)
 }
 
 fn stores_of(town: Town) -> List<Store> {
