@@ -12,6 +12,13 @@ pub fn solve(start: Town) -> Plan? {
       and end.releases == start.releases + plan.turns.size
   }
 
+  // No moves do it in fewer releases, and if there's no plan, no moves do it at all.
+  claim every moves: List<Move> {
+    if start.is_finished_by(moves) {
+      result is some(plan) and plan.turns.size <= moves.count(move => move is :release(_))
+    }
+  }
+
   turns = try shortest(start)
   moves = spell_out(start, turns)
   end = start.after(moves) else panic("the rules refuse the search's plan")

@@ -2,8 +2,13 @@
 //
 // Pouring is free, so the water in a cistern and in the cars that stand beside it counts as one
 // stock. That includes the trick of parking water in a car, so that a cistern won't overflow.
-import ../rules/town { Town }
-import ./timetable { Run, Stage, stages_of }
+import ../rules/town { Move, Town }
+import ./pooled {
+  after_sending, can_finish, can_send, fewest_is_never_beaten, game_is_matched, stock_at, tanks_at,
+}
+import ./timetable { Run, Stage, is_timetable, stages_of }
+
+part proofs/turns
 
 // One release, and the buckets that go down with it.
 pub data Turn { line: Size, water: Int }
@@ -21,10 +26,30 @@ type Search {
   best: Map<Position, Int> = Map(),
   frontier: Frontier = Frontier {},
 }
+  claim every position, releases in @best {
+    is_reached(@visits, position.stage, position.stocks, releases)
+  }
+  claim every visit in @visits { is_counted(@visits, visit) }
 
 pub fn shortest(town: Town) -> List<Turn>? {
+  claim every moves: List<Move> {
+    if town.is_finished_by(moves) {
+      result is some(turns) and turns.size <= moves.count(move => move is :release(_))
+    }
+  }
+
   (stages, stores) = (stages_of(town), stores_of(town))
   start = Position { stage: 0, stocks: stocks_of(town) }
+  prove every moves: List<Move> {
+    if town.is_finished_by(moves) {
+      can_finish(town, stages, 0, start.stocks, moves.count(move => move is :release(_)))
+        and stages[0].fewest is not none
+    }
+  } by {
+    game_is_matched(town, stages, start.stocks, moves)
+    fewest_is_never_beaten(town, stages, 0, start.stocks, moves.count(move => move is :release(_)))
+  }
+
   var search = Search { visits: [Visit { position: start, releases: 0, came_by: none }] }
   search.frontier.push(try stages[0].fewest, 0)
   goal = try search.find_goal(town, stores, stages)
@@ -33,11 +58,59 @@ pub fn shortest(town: Town) -> List<Turn>? {
 
 // Returns the first visit at which everyone is home.
 fn Search.find_goal(edit self, town: Town, stores: [Store], stages: [Stage]) -> Size? {
+  proved require is_timetable(town.lines, stages) and are_stores_of(town, stores)
+  proved require @is_in_order(stages) and @visits.size == 1 and @frontier.has(0)
+  spec start = (old @visits)[0]
+  claim if result is some(goal) { goal < @visits.size }
+  claim every releases: Int {
+    if can_finish(town, stages, start.position.stage, start.position.stocks, releases) {
+      result is some(goal) and @visits[goal].releases <= start.releases + releases
+    }
+  }
+
   while @frontier.pop() is some(at) {
+    invariant @is_in_order(stages) and @visits.size > 0 and @visits[0] == start
+    invariant every i, visit in @visits {
+      @frontier.has(i) or is_dealt_with(town, stages, @visits, visit)
+    }
+
     Visit { position, releases, .. } = @visits[at]
-    if stages[position.stage].fewest == 0 { return at }
-    if @best.get(position) is some(fewer) and fewer < releases { continue }
+    if stages[position.stage].fewest == 0 {
+      prove every visit in @visits {
+        is_at_least(stages, visit, releases) or is_dealt_with(town, stages, @visits, visit)
+      }
+
+      prove every more: Int {
+        if can_finish(town, stages, start.position.stage, start.position.stocks, more) {
+          releases <= start.releases + more
+        }
+      } by {
+        nothing_is_shorter(town, stages, @visits, releases, 0, more)
+      }
+
+      return at
+    }
+
+    if @best.get(position) is some(fewer) and fewer < releases {
+      prove is_dealt_with(town, stages, @visits, @visits[at])
+      continue
+    }
+
+    spec earlier = @visits
     @expand(town, stores, stages, at)
+    prove every visit in earlier {
+      if is_dealt_with(town, stages, earlier, visit) { is_dealt_with(town, stages, @visits, visit) }
+    } by {
+      stays_dealt_with(town, stages, earlier, @visits, visit)
+    }
+  }
+
+  prove every more: Int {
+    not can_finish(town, stages, start.position.stage, start.position.stocks, more)
+  } by {
+    if can_finish(town, stages, start.position.stage, start.position.stocks, more) {
+      nothing_is_shorter(town, stages, @visits, start.releases + more + 1, 0, more)
+    }
   }
 
   none
@@ -45,13 +118,40 @@ fn Search.find_goal(edit self, town: Town, stores: [Store], stages: [Stage]) -> 
 
 // Tries each turn that can be taken from a visit.
 fn Search.expand(edit self, town: Town, stores: [Store], stages: [Stage], at: Size) {
+  proved require are_stores_of(town, stores) and @is_in_order(stages) and at < @visits.size
+  proved require @visits[at].position.stage < stages.size
+  spec from = (old @visits)[at]
+  claim @is_in_order(stages) and @has_grown_from(old self)
+  claim every run in stages[from.position.stage].runs { is_tried(town, stages, @visits, from, run) }
+
   Visit { position, releases, .. } = copy @visits[at]
-  for run in stages[position.stage].runs {
+  for index, run in stages[position.stage].runs {
+    invariant @is_in_order(stages) and @has_grown_from(old self)
+    invariant every done in stages[position.stage].runs[..index] {
+      is_tried(town, stages, @visits, from, done)
+    }
+
     rest = stages[run.next].fewest else continue
     (least, most) = water_range(town, stores, position.stocks, run)
 
     // The last one in is tried first, so a plan tends to use no more water than it needs.
-    for water in reverse least..=most {
+    for water in reverse least..most + 1 {
+      invariant @is_in_order(stages) and @has_grown_from(old self)
+      invariant every done in stages[position.stage].runs[..index] {
+        is_tried(town, stages, @visits, from, done)
+      }
+
+      invariant every more in water..=most {
+        if can_send(town, position.stocks, run, more) {
+          is_reached(
+            @visits,
+            run.next,
+            after_sending(town, position.stocks, run.line, more),
+            releases + 1,
+          )
+        }
+      }
+
       turn = Turn { line: run.line, water }
       next = Position { stage: run.next, stocks: flow(town, stores, position.stocks, turn) }
       @offer(Visit { position: next, releases: releases + 1, came_by: (at, turn) }, rest)
@@ -61,6 +161,17 @@ fn Search.expand(edit self, town: Town, stores: [Store], stages: [Stage], at: Si
 
 // Keeps a visit for later, unless its position has already been reached as quickly.
 fn Search.offer(edit self, take visit: Visit, rest: Int) {
+  proved require is_counted(@visits, visit)
+  claim @has_grown_from(old self)
+  claim is_reached(@visits, visit.position.stage, visit.position.stocks, visit.releases)
+  claim every estimate: Int {
+    every at: Size {
+      if @frontier.holds(estimate, at) and not old @frontier.holds(estimate, at) {
+        @visits.get(at) == visit and estimate == visit.releases + rest
+      }
+    }
+  }
+
   if @best.get(visit.position) is some(known) and known <= visit.releases { return }
   @best[visit.position] = visit.releases
   @frontier.push(visit.releases + rest, @visits.size)
@@ -68,6 +179,8 @@ fn Search.offer(edit self, take visit: Visit, rest: Int) {
 }
 
 fn stores_of(town: Town) -> List<Store> {
+  claim are_stores_of(town, result)
+
   List.filled_by(town.cisterns.size, terrace => Store {
     cistern: town.cisterns[terrace].capacity,
     tanks: town.lines.filter(line => line.top == terrace).sum(line => line.tank),
@@ -75,6 +188,9 @@ fn stores_of(town: Town) -> List<Store> {
 }
 
 fn stocks_of(town: Town) -> List<Int> {
+  claim result.size == town.cisterns.size
+  claim every terrace, stock in result { stock == stock_at(town, terrace) }
+
   var stocks = town.cisterns.map(cistern => Int(cistern.water))
   for line in town.lines { stocks[line.top] += line.water }
 
@@ -83,6 +199,11 @@ fn stocks_of(town: Town) -> List<Int> {
 
 // The least and the most that a car can leave with. What stays behind has to fit somewhere else.
 fn water_range(town: Town, stores: [Store], stocks: [Int], run: Run) -> (Int, Int) {
+  proved require are_stores_of(town, stores)
+  claim every water: Int {
+    if can_send(town, stocks, run, water) { result.0 <= water <= result.1 }
+  }
+
   line = town.lines[run.line]
   elsewhere = stores[line.top].cistern + stores[line.top].tanks - line.tank
   (max(run.need, stocks[line.top] - elsewhere), min(line.tank, stocks[line.top]))
@@ -90,6 +211,11 @@ fn water_range(town: Town, stores: [Store], stocks: [Int], run: Run) -> (Int, In
 
 // The stocks after a turn, if the cars at its landing are filled first to make room.
 fn flow(town: Town, stores: [Store], before: [Int], turn: Turn) -> List<Int> {
+  proved require are_stores_of(town, stores)
+  claim if turn.line < town.lines.size and before.size == stores.size {
+    result == after_sending(town, before, turn.line, turn.water)
+  }
+
   line = town.lines[turn.line]
   landing = stores[line.bottom]
   room = landing.cistern - max(0, before[line.bottom] - landing.tanks)
@@ -101,6 +227,9 @@ fn flow(town: Town, stores: [Store], before: [Int], turn: Turn) -> List<Int> {
 }
 
 fn turns_to(visits: [Visit], goal: Size) -> List<Turn> {
+  proved require goal < visits.size and every visit in visits { is_counted(visits, visit) }
+  claim result.size == visits[goal].releases
+
   var turns = List<Turn>(), at = goal
   while visits[at].came_by is some((previous, turn)) {
     turns.push(turn)
@@ -114,11 +243,32 @@ fn turns_to(visits: [Visit], goal: Size) -> List<Turn> {
 type Frontier { stacks: List<List<Size>> = [] }
 
 fn Frontier.push(edit self, estimate: Int, visit: Size) {
+  claim every e: Int {
+    every v: Size {
+      @holds(e, v) == (old @holds(e, v) or (e == estimate and v == visit))
+    }
+  }
+
   while @stacks.size <= estimate { @stacks.push([]) }
   @stacks[estimate].push(visit)
 }
 
 fn Frontier.pop(edit self) -> Size? {
+  claim every e: Int {
+    every v: Size {
+      if @holds(e, v) { old @holds(e, v) } else { not old @holds(e, v) or result == v }
+    }
+  }
+
+  // It's one of those with the lowest estimate, and is none only if none is waiting.
+  spec least = old @stacks.find_where(stack => not stack.is_empty()) else 0
+  claim if result is some(visit) { old @holds(least, visit) }
+  claim every e: Int {
+    every v: Size {
+      if old @holds(e, v) { result is not none and least <= e }
+    }
+  }
+
   lowest = try @stacks.find_where(stack => not stack.is_empty())
   @stacks[lowest].pop()
 }

@@ -1,0 +1,171 @@
+// Why the first finish that the search finds is a shortest one. Each visit is either still waiting,
+// with an estimate that's no lower, or has been dealt with. So any finish has to pass through a
+// waiting visit, and can't beat its estimate.
+part of turns
+
+spec fn are_stores_of(town: Town, stores: [Store]) -> Bool {
+  stores.size == town.cisterns.size and every terrace, store in stores {
+    store.cistern == town.cisterns[terrace].capacity and store.tanks == tanks_at(town, terrace)
+  }
+}
+
+// This position has been reached in this many releases, or fewer.
+spec fn is_reached(visits: [Visit], stage: Size, stocks: [Int], releases: Int) -> Bool {
+  any visit in visits {
+    visit.position.stage == stage and visit.position.stocks == stocks and visit.releases <= releases
+  }
+}
+
+// A visit counts the turns that led to it.
+spec fn is_counted(visits: [Visit], visit: Visit) -> Bool {
+  (previous, _) = visit.came_by else return visit.releases == 0
+  previous < visits.size and visit.releases == visits[previous].releases + 1 and visit.releases > 0
+}
+
+// A run has been tried with every amount of water, unless it's hopeless.
+spec fn is_tried(town: Town, stages: [Stage], visits: [Visit], from: Visit, run: Run) -> Bool {
+  stocks = from.position.stocks
+  stages.get(run.next)?.fewest is none or every water: Int {
+    if can_send(town, stocks, run, water) {
+      is_reached(visits, run.next, after_sending(town, stocks, run.line, water), from.releases + 1)
+    }
+  }
+}
+
+// There's a quicker way to the same position, or else it isn't a finish and all its runs are tried.
+spec fn is_dealt_with(town: Town, stages: [Stage], visits: [Visit], visit: Visit) -> Bool {
+  opaque
+
+  is_reached(visits, visit.position.stage, visit.position.stocks, visit.releases - 1)
+    or (stages.get(visit.position.stage) is some(stage)
+      and stage.fewest != 0
+      and every run in stage.runs { is_tried(town, stages, visits, visit, run) })
+}
+
+spec fn is_estimate(stages: [Stage], visit: Visit, estimate: Int) -> Bool {
+  visit.position.stage < stages.size
+    and stages[visit.position.stage].fewest == estimate - visit.releases
+}
+
+spec fn is_at_least(stages: [Stage], visit: Visit, bound: Int) -> Bool {
+  visit.position.stage < stages.size
+    and stages[visit.position.stage].fewest is some(rest)
+    and visit.releases + rest >= bound
+}
+
+spec fn Frontier.holds(self, estimate: Int, visit: Size) -> Bool {
+  0 <= estimate < @stacks.size and @stacks[estimate].has(visit)
+}
+
+spec fn Frontier.has(self, visit: Size) -> Bool {
+  any estimate: Int { @holds(estimate, visit) }
+}
+
+// Each waiting visit is in the stack for its own estimate.
+spec fn Search.is_in_order(self, stages: [Stage]) -> Bool {
+  every estimate: Int {
+    every at: Size {
+      if @frontier.holds(estimate, at) {
+        at < @visits.size and is_estimate(stages, @visits[at], estimate)
+      }
+    }
+  }
+}
+
+// Nothing has changed since then, but for new visits, which are waiting.
+spec fn Search.has_grown_from(self, earlier: Search) -> Bool {
+  @visits.size >= earlier.visits.size
+    and (every at, visit in earlier.visits { @visits[at] == visit })
+    and every at in 0..@visits.size {
+      if at >= earlier.visits.size or earlier.frontier.has(at) { @frontier.has(at) }
+    }
+}
+
+proof fn stays_dealt_with(
+  town: Town,
+  stages: [Stage],
+  earlier: [Visit],
+  later: [Visit],
+  visit: Visit,
+) {
+  require later.size >= earlier.size and every at, was in earlier { later[at] == was }
+  claim if is_dealt_with(town, stages, earlier, visit) { is_dealt_with(town, stages, later, visit) }
+}
+
+proof fn nothing_is_shorter(
+  town: Town,
+  stages: [Stage],
+  visits: [Visit],
+  bound: Int,
+  at: Int,
+  more: Int,
+) {
+  require is_timetable(town.lines, stages) and 0 <= at < visits.size
+  require every visit in visits {
+    visit.releases >= 0
+      and (is_at_least(stages, visit, bound) or is_dealt_with(town, stages, visits, visit))
+  }
+
+  require can_finish(town, stages, visits[at].position.stage, visits[at].position.stocks, more)
+  claim visits[at].releases + more >= bound
+  decreases (more, visits[at].releases)
+
+  (stage, stocks, releases) =
+    (visits[at].position.stage, visits[at].position.stocks, visits[at].releases)
+  fewest_is_never_beaten(town, stages, stage, stocks, more)
+  if is_at_least(stages, visits[at], bound) { return }
+  if is_reached(visits, stage, stocks, releases - 1) {
+    nothing_is_shorter(
+      town,
+      stages,
+      visits,
+      bound,
+      where_reached(visits, stage, stocks, releases - 1),
+      more,
+    )
+    return
+  }
+
+  prove stages[stage].fewest != 0
+    and every run in stages[stage].runs { is_tried(town, stages, visits, visits[at], run) }
+  prove every run in stages[stage].runs {
+    every water: Int {
+      if can_send(town, stocks, run, water)
+          and can_finish(
+            town,
+            stages,
+            run.next,
+            after_sending(town, stocks, run.line, water),
+            more - 1,
+          ) {
+        releases + more >= bound
+      }
+    }
+  } by {
+    left = after_sending(town, stocks, run.line, water)
+    fewest_is_never_beaten(town, stages, run.next, left, more - 1)
+    prove is_reached(visits, run.next, left, releases + 1)
+    nothing_is_shorter(
+      town,
+      stages,
+      visits,
+      bound,
+      where_reached(visits, run.next, left, releases + 1),
+      more - 1,
+    )
+  }
+}
+
+spec fn where_reached(visits: [Visit], stage: Size, stocks: [Int], releases: Int) -> Int {
+  require is_reached(visits, stage, stocks, releases)
+  claim 0 <= result < visits.size
+    and visits[result].position.stage == stage
+    and visits[result].position.stocks == stocks
+    and visits[result].releases <= releases
+
+  visits.find_where(
+    visit => visit.position.stage == stage
+      and visit.position.stocks == stocks
+      and visit.releases <= releases
+  ) else 0
+}
