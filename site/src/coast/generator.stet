@@ -3,7 +3,7 @@
 import random { Rng }
 import ../rules/line { Line }
 import ../rules/riders { Rider }
-import ../rules/town { Cistern, Town }
+import ../rules/town { Cistern, Move, Town }
 import ../search/plan { solve }
 import ./coast { Stretch, TownNumber, stretch_of }
 
@@ -12,9 +12,28 @@ const careless_games = 20
 
 pub data Puzzle { number: TownNumber, start: Town, par: Int }
 
+// Some moves finish the town in this many releases, and none do it in fewer.
+spec fn is_par(town: Town, par: Int) -> Bool {
+  opaque
+
+  (any moves: List<Move> {
+    town.is_finished_by(moves) and moves.count(move => move is :release(_)) == par
+  })
+    and every moves: List<Move> {
+      if town.is_finished_by(moves) { moves.count(move => move is :release(_)) >= par }
+    }
+}
+
 pub fn generate(number: TownNumber) -> Puzzle {
+  claim result.number == number and result.start.releases == 0
+  claim is_par(result.start, result.par)
+
   var rng = random.new(number), puzzles = List<Puzzle>()
   while puzzles.size < drafts_compared {
+    invariant every puzzle in puzzles {
+      puzzle.number == number and puzzle.start.releases == 0 and is_par(puzzle.start, puzzle.par)
+    }
+
     wet = draft(edit rng, stretch_of(number))
     start = dried_out(wet) else continue
     puzzles.push(Puzzle { number, start, par: par_of(start) else continue })
@@ -25,7 +44,11 @@ pub fn generate(number: TownNumber) -> Puzzle {
   puzzles[min((number - stretch_of(number).first) * 2, drafts_compared - 1)]
 }
 
-fn par_of(town: Town) -> Int? { solve(town).map(plan => Int(plan.turns.size)) }
+fn par_of(town: Town) -> Int? {
+  claim if result is some(par) { is_par(town, par) }
+
+  solve(town).map(plan => Int(plan.turns.size))
+}
 
 // Every cistern starts full. The quay has none, so water that gets there is gone.
 fn draft(edit rng: Rng, stretch: Stretch) -> Town {
@@ -73,6 +96,8 @@ fn draft_riders(edit rng: Rng, stretch: Stretch) -> List<Rider> {
 // may add one release to the par. One bucket then goes back, to leave room for a slip. It's none if
 // the town can't be finished even with all of its water.
 fn dried_out(wet: Town) -> Town? {
+  claim if result is some(town) { town.releases == 0 }
+
   longest = (try par_of(wet)) + 1
   var cisterns = copy wet.cisterns
   for terrace in 0..cisterns.size {
