@@ -71,6 +71,41 @@ test "two tabs don't wipe out each other's games" {
   expect town_name(first) == "Polperrin" and ledger(first) == ["4", "2", "0"]
 }
 
+// This is what players' browsers already hold, so don't change it to suit the code.
+const first_logbook = `{"last_visited":19,"bests":[[1,{"releases":4,"par":3}]],`
+  + `"unfinished":[[19,[{"fill":0},{"fill":0},{"drain":0},{"release":2}]]]}`
+
+test "a score and a game that were saved by the first version still open" {
+  tab = open_town(1)
+  tab.store(:local, "water-trams", first_logbook)
+  tab.visit("/")
+  expect town_name(tab) == "Upper Saltdene"
+  expect tally(tab) == ["1/9", "1", "13"] and ledger(tab) == ["13", "1", "0"]
+  tab.click("Towns")
+  expect tab.count(css("#town-1 .earned")) == 2 and tab.is_visible("2 stars")
+}
+
+test "two tabs that play one town at once keep the better score" {
+  set_time_limit(120s)
+  (quick, slow) = (open_town(1), open_town(1))
+  send(slow, "A", 3)
+  send(slow, "A", 1)
+  make_par(quick)
+  send(slow, "B", 1)
+  send(slow, "A", 2)
+  expect slow.is_visible("1 over par")
+  slow.reload()
+  slow.click("Towns")
+  expect slow.count(css("#town-1 .earned")) == 3
+}
+
+test "a town can be finished when nothing can be saved, and the page says so" {
+  tab = open_town(1)
+  tab.set_storage_full(true)
+  make_par(tab)
+  expect tab.is_visible("Right on par") and tab.screen().contains("couldn't be saved")
+}
+
 test "a saved game that the rules refuse is dropped" {
   tab = open_town(1)
   tab.click("Line A, bucket 1")

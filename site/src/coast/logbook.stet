@@ -23,6 +23,18 @@ pub fn Logbook.towns_played(self) -> List<TownNumber> {
 }
 
 pub fn Logbook.note_moves(edit self, town: TownNumber, moves: [Move]) {
+  claim if moves.is_empty() {
+    not @unfinished.has(town)
+  } else {
+    @unfinished.get(town) is some(kept) and kept == moves
+  }
+
+  // No score is touched, and nor is another town's game.
+  claim identical(self, Logbook { ..old self, unfinished: @unfinished })
+  claim every other: TownNumber {
+    other == town or @unfinished.get(other) == (old @unfinished).get(other)
+  }
+
   if moves.is_empty() { @unfinished.swap_remove(town) } else { @unfinished[town] = moves }
 }
 
@@ -32,6 +44,15 @@ pub fn Logbook.note_finish(edit self, town: TownNumber, score: Score) {
   // Playing again never costs anyone a better score, here or in another town.
   claim every number, was in old @bests {
     @bests.get(number) is some(best) and best.releases <= was.releases
+  }
+
+  // The best is a score that was really made, and only this town's game is put away.
+  claim @bests.get(town) == score or @bests.get(town) == (old @bests).get(town)
+  claim not @unfinished.has(town) and @last_visited == old @last_visited
+  claim every other: TownNumber {
+    other == town
+      or (@bests.get(other) == (old @bests).get(other)
+        and @unfinished.get(other) == (old @unfinished).get(other))
   }
 
   @unfinished.swap_remove(town)
