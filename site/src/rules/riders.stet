@@ -149,13 +149,14 @@ pub fn board(lines: [Line], edit riders: List<Rider>) {
 
   spec before = riders
   for i in 0..riders.size {
-    invariant riders[i..] == before[i..]
+    // Those before i have had their turn, and the rest are as they were.
     invariant every done in 0..i {
       has_had_turn(lines, riders[..done] + before[done..], before[done], riders[done])
     }
 
+    invariant riders[i..] == before[i..]
+
     spec seen = riders
-    prove riders[..i] + before[i..] == seen
     if riders[i].aboard is none { riders[i].aboard = choose_line(lines, riders, riders[i]) }
     prove has_had_turn(lines, seen, before[i], riders[i])
     prove every done in 0..=i { riders[..done] == seen[..done] }

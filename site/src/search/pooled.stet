@@ -167,10 +167,7 @@ proof fn release_is_matched(town: Town, stocks: [Int], now: Town, run: Run, next
   claim covers(town, after_sending(town, stocks, run.line, water), next)
 
   release_has_ballast(town, now, run.line, next)
-  prove next.is_same_place(town)
   empty_tank_leaves_space(town, next, run.line)
-  release_moves_the_stock(now, run.line, next, town.lines[run.line].top)
-  stock_fits(town, next, town.lines[run.line].top)
   prove every terrace, stock in after_sending(town, stocks, run.line, water) {
     stock_at(next, terrace) <= stock <= space_at(town, terrace)
   } by {
@@ -219,7 +216,6 @@ proof fn rest_is_matched(
   end = now.played(moves) else return
   first_move_first(now, moves, end)
   next = now.played(moves[..1]) else return
-  prove now.after_one(moves[0]) == next
   if moves[0] is :release(line) {
     release_has_ballast(town, now, line, next)
     run = stages[stage].runs.first_where(run => run.line == line) else return
@@ -250,10 +246,6 @@ pub proof fn game_is_matched(town: Town, stages: [Stage], stocks: [Int], moves: 
   require every terrace, stock in stocks { stock == stock_at(town, terrace) }
   require town.is_finished_by(moves)
   claim can_finish(town, stages, 0, stocks, moves.count(move => move is :release(_)))
-
-  prove every terrace, stock in stocks { stock <= space_at(town, terrace) } by {
-    stock_fits(town, town, terrace)
-  }
 
   rest_is_matched(town, stages, 0, stocks, town, moves)
 }

@@ -98,8 +98,6 @@ fn Timetable.visit(edit self, lines: [Line], riders: List<Rider>) -> Size {
   var runs = List<Run>()
   for index, line in lines {
     invariant here < @stages.size and @stages[here].riders == riders and @known.has(riders)
-    invariant every seen, _ in old @known { @known.has(seen) }
-    invariant every i, stage in old @stages { @stages[i] == stage }
     invariant every i in here + 1..@stages.size {
       is_worked_out(lines, @stages, @stages[i])
         and distance_left(@stages[i].riders) < distance_left(riders)

@@ -96,13 +96,7 @@ fn Search.find_goal(edit self, town: Town, stores: [Store], stages: [Stage]) -> 
       continue
     }
 
-    spec earlier = @visits
     @expand(town, stores, stages, at)
-    prove every visit in earlier {
-      if is_dealt_with(town, stages, earlier, visit) { is_dealt_with(town, stages, @visits, visit) }
-    } by {
-      stays_dealt_with(town, stages, earlier, @visits, visit)
-    }
   }
 
   prove every more: Int {
@@ -126,7 +120,6 @@ fn Search.expand(edit self, town: Town, stores: [Store], stages: [Stage], at: Si
 
   Visit { position, releases, .. } = copy @visits[at]
   for index, run in stages[position.stage].runs {
-    invariant @is_in_order(stages) and @has_grown_from(old self)
     invariant every done in stages[position.stage].runs[..index] {
       is_tried(town, stages, @visits, from, done)
     }
@@ -136,11 +129,6 @@ fn Search.expand(edit self, town: Town, stores: [Store], stages: [Stage], at: Si
 
     // The last one in is tried first, so a plan tends to use no more water than it needs.
     for water in reverse least..most + 1 {
-      invariant @is_in_order(stages) and @has_grown_from(old self)
-      invariant every done in stages[position.stage].runs[..index] {
-        is_tried(town, stages, @visits, from, done)
-      }
-
       invariant every more in water..=most {
         if can_send(town, position.stocks, run, more) {
           is_reached(

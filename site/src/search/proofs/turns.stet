@@ -81,17 +81,6 @@ spec fn Search.has_grown_from(self, earlier: Search) -> Bool {
     }
 }
 
-proof fn stays_dealt_with(
-  town: Town,
-  stages: [Stage],
-  earlier: [Visit],
-  later: [Visit],
-  visit: Visit,
-) {
-  require later.size >= earlier.size and every at, was in earlier { later[at] == was }
-  claim if is_dealt_with(town, stages, earlier, visit) { is_dealt_with(town, stages, later, visit) }
-}
-
 proof fn nothing_is_shorter(
   town: Town,
   stages: [Stage],
@@ -126,8 +115,6 @@ proof fn nothing_is_shorter(
     return
   }
 
-  prove stages[stage].fewest != 0
-    and every run in stages[stage].runs { is_tried(town, stages, visits, visits[at], run) }
   prove every run in stages[stage].runs {
     every water: Int {
       if can_send(town, stocks, run, water)
@@ -143,8 +130,6 @@ proof fn nothing_is_shorter(
     }
   } by {
     left = after_sending(town, stocks, run.line, water)
-    fewest_is_never_beaten(town, stages, run.next, left, more - 1)
-    prove is_reached(visits, run.next, left, releases + 1)
     nothing_is_shorter(
       town,
       stages,
