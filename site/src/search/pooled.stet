@@ -23,6 +23,7 @@ pub spec fn space_at(town: Town, terrace: Size) -> Int {
   town.cisterns[terrace].capacity + tanks_at(town, terrace)
 }
 
+// The water has to move the pair and fit its tank, and what stays behind has to fit elsewhere.
 pub spec fn can_send(town: Town, stocks: [Int], run: Run, water: Int) -> Bool {
   line = town.lines.get(run.line) else return false
   stocks.size == town.cisterns.size
@@ -30,6 +31,7 @@ pub spec fn can_send(town: Town, stocks: [Int], run: Run, water: Int) -> Bool {
     and 0 <= stocks[line.top] - water <= space_at(town, line.top) - line.tank
 }
 
+// The landing keeps as much as it could if its cars had been filled first, to make room.
 pub spec fn after_sending(town: Town, stocks: [Int], index: Size, water: Int) -> [Int] {
   require index < town.lines.size and stocks.size == town.cisterns.size
   claim result.size == stocks.size
@@ -61,14 +63,12 @@ pub spec fn can_finish(
   if releases < 0 or stage >= stages.size { return false }
   stages[stage].fewest == 0 or any run in stages[stage].runs {
     any water: Int {
-      can_send(town, stocks, run, water)
-        and can_finish(
-          town,
-          stages,
-          run.next,
-          after_sending(town, stocks, run.line, water),
-          releases - 1,
-        )
+      if can_send(town, stocks, run, water) {
+        left = after_sending(town, stocks, run.line, water)
+        can_finish(town, stages, run.next, left, releases - 1)
+      } else {
+        false
+      }
     }
   }
 }
@@ -87,25 +87,18 @@ pub proof fn fewest_is_never_beaten(
 
   prove every run in stages[stage].runs {
     every water: Int {
-      if can_send(town, stocks, run, water)
-          and can_finish(
-            town,
-            stages,
-            run.next,
-            after_sending(town, stocks, run.line, water),
-            releases - 1,
-          ) {
-        stages[stage].fewest is some(fewest) and fewest <= releases
+      if can_send(town, stocks, run, water) {
+        left = after_sending(town, stocks, run.line, water)
+        if can_finish(town, stages, run.next, left, releases - 1) {
+          stages[stage].fewest is some(fewest) and fewest <= releases
+        }
       }
     }
   } by {
-    fewest_is_never_beaten(
-      town,
-      stages,
-      run.next,
-      after_sending(town, stocks, run.line, water),
-      releases - 1,
-    )
+    sent = after_sending(town, stocks, run.line, water)
+    if can_finish(town, stages, run.next, sent, releases - 1) {
+      fewest_is_never_beaten(town, stages, run.next, sent, releases - 1)
+    }
   }
 }
 
@@ -186,6 +179,7 @@ spec fn is_matched(town: Town, stages: [Stage], stage: Size, stocks: [Int], now:
   stage < stages.size and stages[stage].riders == now.riders and covers(town, stocks, now)
 }
 
+// `played` takes moves off the end, and the proof below takes them off the front.
 proof fn first_move_first(now: Town, moves: [Move], end: Town) {
   require moves.size > 0 and now.played(moves) == end
   claim now.played(moves[..1]) is some(next) and next.played(moves[1..]) == end
@@ -195,6 +189,8 @@ proof fn first_move_first(now: Town, moves: [Move], end: Town) {
   }
 }
 
+// Follows the player's moves. Pouring needs no answer, and a release is answered by the same
+// line's.
 proof fn rest_is_matched(
   town: Town,
   stages: [Stage],

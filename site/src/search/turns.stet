@@ -32,6 +32,7 @@ type Search {
   claim every visit in @visits { is_counted(@visits, visit) }
 
 pub fn shortest(town: Town) -> List<Turn>? {
+  // Whatever moves get everyone home, the search finds a way that's as short.
   claim every moves: List<Move> {
     if town.is_finished_by(moves) {
       result is some(turns) and turns.size <= moves.count(move => move is :release(_))
@@ -63,7 +64,7 @@ fn Search.find_goal(edit self, town: Town, stores: [Store], stages: [Stage]) -> 
   spec start = (old @visits)[0]
   claim if result is some(goal) { goal < @visits.size }
   claim every releases: Int {
-    if can_finish(town, stages, start.position.stage, start.position.stocks, releases) {
+    if can_finish_from(town, stages, start, releases) {
       result is some(goal) and @visits[goal].releases <= start.releases + releases
     }
   }
@@ -76,18 +77,7 @@ fn Search.find_goal(edit self, town: Town, stores: [Store], stages: [Stage]) -> 
 
     Visit { position, releases, .. } = @visits[at]
     if stages[position.stage].fewest == 0 {
-      prove every visit in @visits {
-        is_at_least(stages, visit, releases) or is_dealt_with(town, stages, @visits, visit)
-      }
-
-      prove every more: Int {
-        if can_finish(town, stages, start.position.stage, start.position.stocks, more) {
-          releases <= start.releases + more
-        }
-      } by {
-        nothing_is_shorter(town, stages, @visits, releases, 0, more)
-      }
-
+      proof no_finish_is_under(town, stages, @visits, releases)
       return at
     }
 
@@ -99,14 +89,7 @@ fn Search.find_goal(edit self, town: Town, stores: [Store], stages: [Stage]) -> 
     @expand(town, stores, stages, at)
   }
 
-  prove every more: Int {
-    not can_finish(town, stages, start.position.stage, start.position.stocks, more)
-  } by {
-    if can_finish(town, stages, start.position.stage, start.position.stocks, more) {
-      nothing_is_shorter(town, stages, @visits, start.releases + more + 1, 0, more)
-    }
-  }
-
+  proof there_is_no_finish(town, stages, @visits)
   none
 }
 
@@ -129,16 +112,7 @@ fn Search.expand(edit self, town: Town, stores: [Store], stages: [Stage], at: Si
 
     // The last one in is tried first, so a plan tends to use no more water than it needs.
     for water in reverse least..most + 1 {
-      invariant every more in water..=most {
-        if can_send(town, position.stocks, run, more) {
-          is_reached(
-            @visits,
-            run.next,
-            after_sending(town, position.stocks, run.line, more),
-            releases + 1,
-          )
-        }
-      }
+      invariant every more in water..=most { is_sent(town, @visits, from, run, more) }
 
       turn = Turn { line: run.line, water }
       next = Position { stage: run.next, stocks: flow(town, stores, position.stocks, turn) }

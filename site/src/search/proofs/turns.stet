@@ -22,14 +22,17 @@ spec fn is_counted(visits: [Visit], visit: Visit) -> Bool {
   previous < visits.size and visit.releases == visits[previous].releases + 1 and visit.releases > 0
 }
 
+// If a run can take this much water, the position that it leads to has been reached.
+spec fn is_sent(town: Town, visits: [Visit], from: Visit, run: Run, water: Int) -> Bool {
+  stocks = from.position.stocks
+  not can_send(town, stocks, run, water)
+    or is_reached(visits, run.next, after_sending(town, stocks, run.line, water), from.releases + 1)
+}
+
 // A run has been tried with every amount of water, unless it's hopeless.
 spec fn is_tried(town: Town, stages: [Stage], visits: [Visit], from: Visit, run: Run) -> Bool {
-  stocks = from.position.stocks
-  stages.get(run.next)?.fewest is none or every water: Int {
-    if can_send(town, stocks, run, water) {
-      is_reached(visits, run.next, after_sending(town, stocks, run.line, water), from.releases + 1)
-    }
-  }
+  stages.get(run.next)?.fewest is none
+    or every water: Int { is_sent(town, visits, from, run, water) }
 }
 
 // There's a quicker way to the same position, or else it isn't a finish and all its runs are tried.
@@ -81,6 +84,43 @@ spec fn Search.has_grown_from(self, earlier: Search) -> Bool {
     }
 }
 
+spec fn can_finish_from(town: Town, stages: [Stage], visit: Visit, more: Int) -> Bool {
+  can_finish(town, stages, visit.position.stage, visit.position.stocks, more)
+}
+
+// Every visit whose estimate is under the bound has been dealt with.
+spec fn are_bounded(town: Town, stages: [Stage], visits: [Visit], bound: Int) -> Bool {
+  every visit in visits {
+    visit.releases >= 0
+      and (is_at_least(stages, visit, bound) or is_dealt_with(town, stages, visits, visit))
+  }
+}
+
+proof fn no_finish_is_under(town: Town, stages: [Stage], visits: [Visit], bound: Int) {
+  require is_timetable(town.lines, stages) and visits.size > 0
+  require are_bounded(town, stages, visits, bound)
+  claim every more: Int {
+    if can_finish_from(town, stages, visits[0], more) { visits[0].releases + more >= bound }
+  } by {
+    nothing_is_shorter(town, stages, visits, bound, 0, more)
+  }
+}
+
+// With nothing left waiting, any bound holds, even one that's longer than a supposed finish.
+proof fn there_is_no_finish(town: Town, stages: [Stage], visits: [Visit]) {
+  require is_timetable(town.lines, stages) and visits.size > 0
+  require every visit in visits {
+    visit.releases >= 0 and is_dealt_with(town, stages, visits, visit)
+  }
+
+  claim every more: Int { not can_finish_from(town, stages, visits[0], more) } by {
+    if can_finish_from(town, stages, visits[0], more) {
+      nothing_is_shorter(town, stages, visits, visits[0].releases + more + 1, 0, more)
+    }
+  }
+}
+
+// Follows a finish from one visit to the next, until it comes to one that isn't dealt with.
 proof fn nothing_is_shorter(
   town: Town,
   stages: [Stage],
@@ -90,12 +130,8 @@ proof fn nothing_is_shorter(
   more: Int,
 ) {
   require is_timetable(town.lines, stages) and 0 <= at < visits.size
-  require every visit in visits {
-    visit.releases >= 0
-      and (is_at_least(stages, visit, bound) or is_dealt_with(town, stages, visits, visit))
-  }
-
-  require can_finish(town, stages, visits[at].position.stage, visits[at].position.stocks, more)
+  require are_bounded(town, stages, visits, bound)
+  require can_finish_from(town, stages, visits[at], more)
   claim visits[at].releases + more >= bound
   decreases (more, visits[at].releases)
 
@@ -104,40 +140,24 @@ proof fn nothing_is_shorter(
   fewest_is_never_beaten(town, stages, stage, stocks, more)
   if is_at_least(stages, visits[at], bound) { return }
   if is_reached(visits, stage, stocks, releases - 1) {
-    nothing_is_shorter(
-      town,
-      stages,
-      visits,
-      bound,
-      where_reached(visits, stage, stocks, releases - 1),
-      more,
-    )
+    quicker = where_reached(visits, stage, stocks, releases - 1)
+    nothing_is_shorter(town, stages, visits, bound, quicker, more)
     return
   }
 
   prove every run in stages[stage].runs {
     every water: Int {
-      if can_send(town, stocks, run, water)
-          and can_finish(
-            town,
-            stages,
-            run.next,
-            after_sending(town, stocks, run.line, water),
-            more - 1,
-          ) {
-        releases + more >= bound
+      if can_send(town, stocks, run, water) {
+        left = after_sending(town, stocks, run.line, water)
+        if can_finish(town, stages, run.next, left, more - 1) { releases + more >= bound }
       }
     }
   } by {
-    left = after_sending(town, stocks, run.line, water)
-    nothing_is_shorter(
-      town,
-      stages,
-      visits,
-      bound,
-      where_reached(visits, run.next, left, releases + 1),
-      more - 1,
-    )
+    sent = after_sending(town, stocks, run.line, water)
+    if can_finish(town, stages, run.next, sent, more - 1) {
+      next = where_reached(visits, run.next, sent, releases + 1)
+      nothing_is_shorter(town, stages, visits, bound, next, more - 1)
+    }
   }
 }
 
