@@ -163,6 +163,15 @@ test "a hint follows the player through one release, and counts what's been wast
   expect guide(tab) == "Add 1 bucket to line B. You can finish in 4 releases."
 }
 
+test "Undo puts a hint away" {
+  tab = open_town(1)
+  tab.click("Line A, bucket 1")
+  tab.click("Hint")
+  expect tab.count(css(".hinted")) == 1
+  tab.click("Undo")
+  expect tab.count(css(".hinted")) == 0
+}
+
 test "a hint says when to park water" {
   tab = open_town(3)
   send(tab, "A", 2)
@@ -225,4 +234,10 @@ test "a porter weighs two, and takes two cells on the card" {
   expect tab.texts(css("#card-2 .weight")) == ["2", "0"]
   expect tab.texts(css("#card-2 .passenger")) == ["3"]
   expect tab.texts(css(".passenger.porter")) == ["3", "5"]
+}
+
+test "the count of buckets takes in every line of a large town" {
+  tab = open_town(19)
+  for letter in ["A", "B", "C", "D", "E", "F"] { tab.click("Line {letter}, bucket 1") }
+  expect ledger(tab) == ["8", "6", "0"]
 }

@@ -150,6 +150,16 @@ test "a town beyond the chart is listed once it's been begun" {
   expect tab.texts(css(".town b"))[18..] == [name]
 }
 
+test "the chart adds up every town's stars, and lists each town beyond it once" {
+  tab = open_town(1)
+  logbook = `{"bests":[[1,{"releases":3,"par":3}],[500,{"releases":11,"par":10}],`
+    + `[19,{"releases":20,"par":13}]],"unfinished":[[500,[{"fill":0}]],[20,[{"fill":0}]]]}`
+  tab.store(:local, "water-trams", logbook)
+  tab.click("Towns")
+  expect tab.is_visible("6 stars")
+  expect tab.texts(css(".town small"))[18..] == ["19", "20", "500"]
+}
+
 test "a game plays through with the sound on, and it stays off after a reload" {
   set_time_limit(120s)
   tab = open_tab("/")

@@ -1,6 +1,20 @@
-import ../rules/samples { hamlet }
+import ../rules/samples { hamlet, lower, upper }
 
 test "a dead end is blamed on the water only if more of it would help" {
   expect explain_dead_end(hamlet([(1, 2)], water: 1)).contains("enough water")
   expect explain_dead_end(hamlet([(1, 2), (1, 2), (1, 2)], water: 9)).contains("too heavy")
+}
+
+test "a forecast counts only what this release would spill" {
+  spill: List<Move> = [:fill(upper), :fill(upper), :fill(upper), :release(upper)]
+  town = hamlet([]).after(spill + [:fill(upper)]) else panic("refused")
+  expect town.sea == 1 and forecast(town, upper) == "1 to the sea"
+  expect forecast(town.after([:fill(lower)]) else panic("refused"), upper) == "ready"
+}
+
+test "a terrace's queue is told in order, without those who are seated or home" {
+  town = hamlet([(0, 0), (0, 1), (0, 1), (0, 1), (0, 2), (0, 1)])
+  expect describe_terrace(town, 0)
+    == "The Quay has no cistern. Waiting: a rider for the Gardens, a rider for the Market."
+  expect describe_rider(Rider { at: 0, home: 1, weight: 2 }) == "a porter for the Market"
 }

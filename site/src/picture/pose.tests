@@ -29,3 +29,9 @@ test "once the cars have changed ends, a rider who boards sits in the one that's
   car = pose.pairs[upper].right.at
   expect pose.riders[3].at == Point { x: car.x - seat_width, y: 150.0 }
 }
+
+test "the queue stands in the order that it will board, from the tracks outward" {
+  town = hamlet([(0, 1), (0, 1), (0, 1), (0, 2), (0, 1), (0, 2)])
+  queue = at_rest(Layout(town), town).riders[3..].map(rider => rider.at.x)
+  expect queue[0] < queue[1] < queue[2]
+}
