@@ -5,7 +5,7 @@ A puzzle of paired cliff trams, where the water spent on one descent drives the 
 It's a web page of HTML and SVG, written in Stet. Stet's pages are experimental, and this one has only been tried in Chromium.
 
     stet run --watch    # serves it at http://127.0.0.1:8080
-    stet test           # needs Node 22.15 or later, and Chromium
+    stet test --scripts # needs Node 22.15 or later, and Chromium
     stet prove
 
 ## Playing
@@ -27,31 +27,48 @@ Where the brief was silent:
 - Water can be poured back, or parked in a car to make room in the cistern. The par allows for that.
 
 ## What's proved
-These hold for any town and any moves, in every call that returns. The claims are in site/src/rules, whose Town no other file can change.
+These hold for any town and any moves, in every call that returns. They're about plain functions, so that the page calls the right one and shows its answer is only tested.
+
+**The rules.** The claims are in site/src/rules, whose Town no other file can change.
 - The three rules above. A pair that's released with the heavier car on top always does move.
-- A car that comes down empties into its landing's cistern, and the sea gets only what doesn't fit. Nothing comes back from the sea.
-- A rider moves exactly when their car does, and never ends up further from home or past it.
-- No car has more riders than seats, and nobody waits beside a free seat that's going their way.
+- Filling or pouring back moves one bucket, between that line's upper car and the cistern beside it. It's allowed exactly when there's a bucket to take and room for it.
+- A car that comes down empties into its landing's cistern, and the sea gets only what doesn't fit.
+- Water never comes back up: the amount at or above any terrace never grows, and nothing returns from the sea.
+- A move leaves the water in every other car and cistern alone. It never changes a line's ends, seats or tank, a cistern's capacity, or a rider's weight or home.
+- A rider moves exactly when their car does, keeps their seat until then, and never ends up further from home or past it.
+- No car has more riders than seats, and nobody waits beside a free seat that's going their way. Riders board in their order, and each takes the free seat that goes furthest.
 - A release counts as one, pouring doesn't count, and a refused move changes nothing.
+- A new town has the lines, water and riders that it was given. A game is its moves, each made once and in order, and is refused if any of them is.
 
-It's also proved that recording a finish never worsens a best score. Keeping that in the browser is only tested.
+**The search.** The claims are on `solve` and `generate`.
+- No moves get everyone home in fewer releases than the par, or than the plan behind a hint.
+- If the search finds no plan, which is what the page calls a dead end, no moves get everyone home.
 
-## What's checked or tested
-- **That the par can be made** is checked on every call: each plan that the search finds is played through the rules before it's used.
-- **That the par can't be beaten, and that a dead end really is one,** are only tested. The search is compared with trying every move, on 400 small random towns and on towns 1 to 12.
-- The generator, which of two cars a rider prefers, and all that the page shows and does are only tested.
+**Going back, and scores.**
+- Undo takes back the pouring since the last release, or else that release and the pouring before it. Rewind never takes back a turn after which everyone could still get home.
+- Recording a finish never worsens a best score or makes one up. Recording a game or a finish leaves every other town's alone.
+
+## What's checked on every call
+**That the par can be made,** and so can a hint's count. Each plan that the search finds is played through the rules before it's used, and the search panics if they disagree. Rewind uses the same check to know that it has gone back far enough. That the check never fails is only tested.
+
+## What's only tested
+- **That every town opens, and each number keeps its town.** test/every_town.stet generates all 999, and compares each with its par and fingerprint in test/towns.txt. That runs as native code. slow/every_town_as_js.sh does the same as JavaScript, which is what players get, so run it after a change of the generator, the search or the toolchain.
+- **That the search ends, and finds plans that work.** It's compared with trying every move on 500 random towns, of which 100 have five terraces, two expresses and two porters. It's also compared on towns 1 to 14 and 17, and late in a game of five Far Coast towns.
+- The reason that's given for a dead end, the words of a hint, the stars and the town of the day.
+- Keeping scores and games in the browser, including from two tabs and from the first version.
+- All else that the page shows and does.
 
 ## The code
 | In site/src | |
 |-|-|
 | rules/ | Lines, riders and the town, with their claims |
-| search/ | The search behind the par, the hints and the dead ends |
+| search/ | The search behind the par, the hints and the dead ends. pooled.stet and proofs/ are only for its proof |
 | coast/ | The generator, the towns' names and the scores |
 | state/ | The game in this tab, the queue of animations, and the sounds |
 | picture/ | The SVG, and the plain functions that place things in it |
 | controls/ | The cards, dialogs, keys and sentences |
 
-Saved scores and links name a town by its number, so any change to the generator changes what they mean. A test pins the first 18 pars.
+Saved scores and links name a town by its number, so any change to the generator changes what they mean. So can a change to the rules, since the generator plays by them.
 
 The page uses Stet's look, icons, dialog and shortcuts. These parts were left:
 - **extra/undo** keeps copies of a value. A game here is its list of moves, which is also what's saved, so Undo just shortens the list, and still works after a reload.
