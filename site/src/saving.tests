@@ -71,6 +71,17 @@ test "two tabs don't wipe out each other's games" {
   expect town_name(first) == "Polperrin" and ledger(first) == ["4", "2", "0"]
 }
 
+test "a tab that was left open doesn't wipe out what another has played in its town" {
+  (left_open, other) = (open_town(1), open_town(1))
+  send(other, "A", 3)
+  send(other, "B", 1)
+  other.close()
+  left_open.click("Line A, bucket 1")
+  left_open.reload()
+  expect town_name(left_open) == "Polperrin"
+  expect tally(left_open) == ["3/4", "2", "3"] and ledger(left_open) == ["4", "1", "1"]
+}
+
 // This is what players' browsers already hold, so don't change it to suit the code.
 const first_logbook = `{"last_visited":19,"bests":[[1,{"releases":4,"par":3}]],`
   + `"unfinished":[[19,[{"fill":0},{"fill":0},{"drain":0},{"release":2}]]]}`
