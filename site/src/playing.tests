@@ -2,8 +2,8 @@
 import test_tabs { BrowserTab, css, open_tab, wait }
 
 // The sound is off, since the quick simulated browser has no audio.
-pub fn open_town(number: Int) -> BrowserTab {
-  tab = open_tab("/?town={number}")
+pub fn open_town(number: Int, browser: Str = "tab") -> BrowserTab {
+  tab = open_tab("/?town={number}", browser: browser)
   tab.set_frame_rate(20)
   tab.store(:local, "water-trams-muted", "true")
   wait(100ms)
@@ -27,3 +27,8 @@ pub fn ledger(tab: BrowserTab) -> List<Text> { tab.texts(css(".share b")) }
 
 // The cisterns in the picture, from the bottom up.
 pub fn gauges(tab: BrowserTab) -> List<Text> { tab.texts(css(".gauge")) }
+
+// All the numbers that a move can change.
+pub fn figures(tab: BrowserTab) -> List<Text> {
+  tally(tab) + ledger(tab) + tab.texts(css(".weight"))
+}

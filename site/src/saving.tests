@@ -1,6 +1,7 @@
 // Finishing towns, moving between them, and coming back later.
+import random
 import test_tabs { BrowserTab, css, open_tab, wait }
-import ./playing { gauges, ledger, open_town, send, tally }
+import ./playing { figures, gauges, ledger, open_town, send, tally }
 
 with test_tabs
 
@@ -80,6 +81,39 @@ test "a tab that was left open doesn't wipe out what another has played in its t
   left_open.reload()
   expect town_name(left_open) == "Polperrin"
   expect tally(left_open) == ["3/4", "2", "3"] and ledger(left_open) == ["4", "1", "1"]
+}
+
+// Everything that reads or writes a town's saved game.
+type Step = pour(Str) | turn(Str) | tool(Str) | reload
+
+fn take_step(tab: BrowserTab, step: Step) {
+  match step {
+    :pour(letter) => tab.click("Line {letter}, bucket 1")
+    :turn(letter) => send(tab, letter, 3)
+    :tool(name) => if tab.is_visible(name) and tab.is_enabled(name) { tab.click(name) }
+    :reload => tab.reload()
+  }
+
+  wait(100ms)
+}
+
+test "a game goes the same in one tab as it does spread over several" {
+  set_time_limit(120s)
+  steps: List<Step> = [
+    :pour("A"), :pour("B"), :turn("A"), :turn("A"), :turn("B"), :turn("C"),
+    :tool("Undo"), :tool("Start over"), :tool("Rewind"), :reload,
+  ]
+
+  var rng = random.new(each(0..8))
+  (tabs, elsewhere) = ([open_town(4), open_town(4)], open_town(5))
+  alone = open_town(4, browser: "another")
+  for _ in 0..15 {
+    step = steps[rng.below(steps.size)]
+    take_step(alone, step)
+    take_step(tabs[rng.below(tabs.size)], step)
+    take_step(elsewhere, :pour("A"))
+    for tab in tabs { expect figures(tab) == figures(alone) }
+  }
 }
 
 // This is what players' browsers already hold, so don't change it to suit the code.
