@@ -107,6 +107,7 @@ test "a game goes the same in one tab as it does spread over several" {
   var rng = random.new(each(0..8))
   (tabs, elsewhere) = ([open_town(4), open_town(4)], open_town(5))
   alone = open_town(4, browser: "another")
+  for tab in [tabs[0], tabs[1], elsewhere, alone] { tab.set_frame_rate(1) }
   for _ in 0..15 {
     step = steps[rng.below(steps.size)]
     take_step(alone, step)
@@ -114,6 +115,44 @@ test "a game goes the same in one tab as it does spread over several" {
     take_step(elsewhere, :pour("A"))
     for tab in tabs { expect figures(tab) == figures(alone) }
   }
+}
+
+test "a tab that slept through another's turns catches up when it's shown" {
+  tab = open_town(1)
+  tab.hide()
+  logbook = `{"unfinished":[[1,[{"fill":0},{"fill":0},{"fill":0},{"release":0}]]]}`
+  tab.store(:local, "water-trams", logbook, is_heard: false)
+  tab.show()
+  expect tally(tab) == ["2/4", "1", "3"]
+}
+
+test "a hint and a result outlast play in another town, and a result gives way to a new game" {
+  (tab, elsewhere) = (open_town(1), open_town(2))
+  tab.click("Hint")
+  elsewhere.click("Line A, bucket 1")
+  expect tab.count(css(".hinted")) == 1
+  make_par(tab)
+  elsewhere.click("Line A, bucket 1")
+  expect tab.is_visible("Right on par")
+  send(open_town(1), "A", 3)
+  expect tally(tab) == ["2/4", "1", "3"]
+}
+
+test "turns that couldn't be saved outlast another tab's save of another town" {
+  tab = open_town(1)
+  tab.set_storage_full(true)
+  send(tab, "A", 3)
+  tab.hide()
+  tab.store(:local, "water-trams", `{"last_visited":2}`)
+  tab.show()
+  expect tally(tab) == ["2/4", "1", "3"]
+}
+
+test "a game in play outlasts its logbook being erased or spoiled" {
+  tab = open_town(1)
+  send(tab, "A", 3)
+  tab.store(:local, "water-trams", each(none, "nonsense"))
+  expect tally(tab) == ["2/4", "1", "3"]
 }
 
 // This is what players' browsers already hold, so don't change it to suit the code.
@@ -130,14 +169,11 @@ test "a score and a game that were saved by the first version still open" {
   expect tab.count(css("#town-1 .earned")) == 2 and tab.is_visible("2 stars")
 }
 
-test "two tabs that play one town at once keep the better score" {
+test "two tabs that finish one town keep the better score" {
   set_time_limit(120s)
   (quick, slow) = (open_town(1), open_town(1))
-  send(slow, "A", 3)
-  send(slow, "A", 1)
   make_par(quick)
-  send(slow, "B", 1)
-  send(slow, "A", 2)
+  go_one_over(slow)
   expect slow.is_visible("1 over par")
   slow.reload()
   slow.click("Towns")

@@ -1,6 +1,7 @@
 // The game in this tab. It keeps the moves that were made, and the town follows from them.
 import router
 import storage
+import tab
 import worker
 import ../coast/coast { TownNumber }
 import ../coast/generator { Puzzle, generate }
@@ -30,7 +31,7 @@ pub live hint: Plan? = if @wants_hint { @best_plan } else { none }
 // The score appears once the picture has shown the last rider home.
 pub live score: Score? = if reel.showing is none { final_score() } else { none }
 
-live saved = storage.slot("water-trams", Logbook {})
+live saved = storage.slot("water-trams", Logbook {}, on.outside_change: catch_up())
 pub live logbook = @saved.value
 
 // The address names the town, so that it can be shared.
@@ -47,9 +48,32 @@ task open_town {
   @puzzle = none
   @saved.change(it => it.last_visited = number)
   made = await worker.run(() => generate(number)) else generate(number)
-  resumed = @logbook.unfinished.get(number) else []
   @puzzle = made
-  jump_to(if made.start.after(resumed) is none { [] } else { resumed })
+  jump_to(saved_moves(made))
+}
+
+// A town has one game, whichever tab it's played in. A tab that fell behind would save its old
+// moves over the newer ones.
+fn catch_up() {
+  if @saved.found is none { return }
+  latest = saved_moves(@puzzle else return)
+
+  // A finished game isn't kept, so its result stays up until another game is begun.
+  is_up_to_date = if final_score() is none { latest == @moves } else { latest.is_empty() }
+  if not is_up_to_date { jump_to(latest) }
+}
+
+// A browser may freeze a hidden tab, which then misses what the others save.
+task read_when_shown {
+  run while tab.visible
+
+  @saved.read_again()
+}
+
+// A saved game that the rules refuse counts as not begun.
+fn saved_moves(opened: Puzzle) -> List<Move> {
+  found = @logbook.unfinished.get(opened.number) else []
+  if opened.start.after(found) is none { [] } else { found }
 }
 
 task celebrate {
@@ -94,18 +118,22 @@ pub fn ask_for_hint() {
   @refused = none
 }
 
-pub fn undo() { jump_to(undone(@moves)) }
+pub fn undo() { go_back_to(undone(@moves)) }
 
-pub fn start_over() { jump_to([]) }
+pub fn start_over() { go_back_to([]) }
 
-pub fn leave_dead_end() { jump_to(back_to_safety((@puzzle else return).start, @moves)) }
+pub fn leave_dead_end() { go_back_to(back_to_safety((@puzzle else return).start, @moves)) }
+
+fn go_back_to(take kept: List<Move>) {
+  jump_to(kept)
+  save()
+}
 
 fn jump_to(take kept: List<Move>) {
   @moves = kept
   @refused = none
   @wants_hint = false
   reel.cut()
-  save()
 }
 
 fn final_score() -> Score? {
