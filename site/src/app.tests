@@ -106,6 +106,16 @@ test "a pair that's rolling ignores a second release, but other moves needn't wa
   expect gauges(tab) == ["2/4", "3/8"]
 }
 
+test "a pair that's been filled again can be released before the picture has caught up" {
+  tab = open_town(1)
+  for key in ["a", "a", "a", "shift+a", "a"] { tab.press(key) }
+  offered = tab.texts(css("#forecast-0"))
+  tab.press("shift+a")
+  expect tally(tab) == ["2/4", "2", "3"] and offered == ["ready"]
+  wait(6s)
+  expect gauges(tab) == ["4/4", "2/8"]
+}
+
 test "someone who prefers less motion sees the result at once" {
   tab = open_town(1)
   tab.set_reduced_motion(true)
