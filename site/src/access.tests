@@ -1,6 +1,9 @@
 // Playing by keyboard, by screen reader and on a phone.
-import test_tabs { css, wait }
+import random
+import test_tabs { BrowserTab, css, wait }
+import ./coast/generator { generate }
 import ./playing { guide, ledger, open_town, tally }
+import ./rules/town { Move, in_cars, in_cisterns }
 
 with test_tabs
 
@@ -12,6 +15,33 @@ test "the keys fill, pour back, release, undo and ask for a hint" {
   expect tally(tab) == ["3/4", "2", "3"]
   for key in ["u", "h"] { tab.press(key) }
   expect guide(tab).starts_with("Add 1 bucket to line B.")
+}
+
+fn press_keys_for(tab: BrowserTab, move: Move) {
+  letter = ["a", "b", "c"][move.line()]
+  if move is :drain(_) { tab.press("p") }
+  tab.press(if move is :release(_) { "shift+{letter}" } else { letter })
+}
+
+test "however fast the keys come, the page makes just the moves that the rules allow" {
+  set_time_limit(120s)
+  var rng = random.new(each(0..6)), town = generate(4).start, last_made: Move? = none
+  tab = open_town(4)
+  tab.set_frame_rate(4)
+  for _ in 0..20 {
+    line = rng.below(town.lines.size)
+    for _ in 0..rng.between(1, 4) {
+      move = [Move.fill(line), Move.fill(line), Move.drain(line), Move.release(line)][rng.below(4)]
+
+      // The same release twice running would be a double click.
+      wait(if move is :release(_) and last_made == move { 6s } else { 50ms * rng.below(4) })
+      press_keys_for(tab, move)
+      if not town.is_everyone_home() and town.make(move) { last_made = move }
+      expect tally(tab)[1] == "{town.releases}"
+      expect ledger(tab)
+        == [in_cisterns(town.cisterns), in_cars(town.lines), town.sea].map(count => "{count}")
+    }
+  }
 }
 
 test "keys don't reach the game while the help is open" {
