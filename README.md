@@ -11,6 +11,8 @@ It's a web page of HTML and SVG, written in Stet. Stet's pages are experimental,
 ## Playing
 Press the buckets on a line's card to fill its upper car, and then **Release**. Or press the car and its wheel in the picture. **How to play** lists the keys. Pouring is free, and so are **Undo** and **Hint**. The page tells you when a town can't be finished any more, and **Rewind** goes back to where it still could.
 
+Moves needn't wait for the picture. But releasing a line again while it's rolling, with no move between, is taken for a double click and ignored.
+
 There are 999 towns. Each is generated from its number, so an address such as `?town=42` is the same puzzle for everyone. The first 18 bring in the ideas one at a time, and there's a town of the day. Par earns three stars, one over earns two, and any other finish one.
 
 Scores and unfinished games are kept in the browser. A town has one game, which all the tabs that show it share. Once it's finished in one, the others go back to the start.

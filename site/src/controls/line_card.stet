@@ -4,7 +4,6 @@ import ../names { line_letter, terrace_name }
 import ../picture/figure { Figure }
 import ../rules/town { Town }
 import ../state/game
-import ../state/reel
 import ./words { describe_rider, forecast }
 
 pub view LineCard(town: Town, index: Size) {
@@ -56,7 +55,7 @@ pub view LineCard(town: Town, index: Size) {
     >
       "Release"
       <small id="forecast-{index}">
-        if reel.is_rolling(index) { "rolling…" } else { {forecast(town, index)} }
+        if game.is_just_released(index) { "rolling…" } else { {forecast(town, index)} }
       </small>
     </button>
   </fieldset>

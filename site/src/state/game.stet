@@ -82,13 +82,16 @@ task celebrate {
   sounds.celebrate()
 }
 
+// A double click mustn't spend two releases. After any other move, a second one is meant.
+pub fn is_just_released(line: Size) -> Bool {
+  @moves.last() == Move.release(line) and reel.is_rolling(line)
+}
+
 // Returns whether the move was made.
 pub fn play(move: Move) -> ignorable Bool {
   before = @town else return false
   if before.is_everyone_home() { return false }
-
-  // A double click mustn't spend two releases.
-  if move is :release(line) and reel.is_rolling(line) { return false }
+  if move is :release(line) and is_just_released(line) { return false }
   after = before.after([move]) else {
     @refused = move
     sounds.refuse()
