@@ -77,6 +77,15 @@ test "a large town fits a phone, and a hint brings its line's card into view" {
   expect panel.y <= card.y and card.y + card.height <= 740.0
 }
 
+test "Hint isn't hidden under the cards on a phone that's held sideways" {
+  set_time_limit(120s)
+  tab = open_town(1)
+  tab.resize(568, 320)
+  expect not tab.bounding_box("Hint").overlaps(tab.bounding_box(css("aside")))
+  tab.click("Hint")
+  expect guide(tab).starts_with("Add 3 buckets to line A.")
+}
+
 test "clicking and reloading at random never breaks the page" {
   set_time_limit(120s)
   open_town(each(1, 10)).run_random_steps(60)
