@@ -2,7 +2,7 @@
 import random
 import test_tabs { BrowserTab, css, wait }
 import ./coast/generator { generate }
-import ./playing { guide, ledger, open_town, tally }
+import ./playing { guide, ledger, open_town, send, tally }
 import ./rules/town { Move, in_cars, in_cisterns }
 
 with test_tabs
@@ -84,6 +84,37 @@ test "Hint isn't hidden under the cards on a phone that's held sideways" {
   expect not tab.bounding_box("Hint").overlaps(tab.bounding_box(css("aside")))
   tab.click("Hint")
   expect guide(tab).starts_with("Add 3 buckets to line A.")
+}
+
+// What's wrong with the layout, if anything.
+fn layout_fault(tab: BrowserTab) -> Text? {
+  for part in ["html", "header", "footer", ".tools", ".tools button", "aside", "fieldset"] {
+    if tab.overflows_horizontally(css(part)) { return "{part} overflows" }
+  }
+
+  for part in [".stage", "aside"] {
+    box = tab.bounding_box(css(part))
+    if box.width < 200.0 or box.height < 100.0 { return "{part} is too small to use" }
+  }
+
+  none
+}
+
+// The smallest is a desktop's window at a zoom of 400%.
+test "everything fits a window of any shape" {
+  set_time_limit(120s)
+  tab = open_town(19)
+  tab.set_frame_rate(1)
+
+  // A dead end has a long sentence, and Rewind is wider than Hint.
+  for letter in ["A", "A", "A", "D", "D"] { send(tab, letter, 3) }
+  expect tab.is_visible("Rewind")
+
+  height = each(256, 320, 390, 650, 1000)
+  for width in [320, 360, 480, 540, 568, 640, 667, 720, 844, 900, 901, 1024, 1280] {
+    tab.resize(width, height)
+    expect (width, layout_fault(tab)) == (width, none)
+  }
 }
 
 test "clicking and reloading at random never breaks the page" {
