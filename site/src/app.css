@@ -1,4 +1,4 @@
-.app { display: grid; grid-template: auto minmax(0, 1fr) / minmax(0, 1fr); height: 100dvh }
+.app { display: grid; grid-template: auto minmax(0, 1fr) / minmax(0, 1fr); height: 100dvh; min-height: 300px }
 
 header { display: flex; align-items: center; gap: 4px; height: 48px; padding: 0 12px 0 20px; background: var(--ink); color: var(--cream) }
 h1 { flex: 1; margin: 0; font-size: 22px; white-space: nowrap }
@@ -8,7 +8,7 @@ header button:hover { background: #ffffff22 }
 
 .loading { display: grid; place-content: center; background: linear-gradient(#5fb0d8, #c4e2e2, #ffe0a8); color: var(--ink); font: italic 22px var(--font-heading) }
 
-.game { display: grid; grid-template: "stage controls" minmax(0, 1fr) "guide controls" auto / minmax(0, 1fr) 400px }
+.game { display: grid; grid-template: "stage controls" minmax(0, 1fr) "guide controls" auto / minmax(0, 1fr) clamp(320px, 50%, 400px) }
 .stage { grid-area: stage; position: relative; min-height: 0; overflow: hidden }
 aside { grid-area: controls; display: flex; flex-direction: column; gap: 6px; padding: 10px 12px; overflow-y: auto; background: var(--paper) }
 
@@ -20,11 +20,12 @@ dl { display: flex; gap: 14px; margin: 0; text-align: center }
 dl div { display: block }
 .over { color: var(--over-par) }
 
-/* On a narrow screen the picture stays in view, and the controls scroll under it. */
-@media (max-width: 900px) and (orientation: portrait) {
+/* On a narrow screen the controls scroll under the picture. If it's short too, the page scrolls. */
+@media (max-width: 900px) and (orientation: portrait), (max-width: 559px) {
+  .app { min-height: 480px }
   header { padding-left: 12px }
   h1 { font-size: 18px }
-  .game { grid-template: "stage" min(42dvh, 90vw) "guide" auto "controls" minmax(0, 1fr) / minmax(0, 1fr) }
+  .game { grid-template: "stage" clamp(200px, 42dvh, 90vw) "guide" auto "controls" minmax(0, 1fr) / minmax(0, 1fr) }
 }
 
 /* The labels are still there for a screen reader. */

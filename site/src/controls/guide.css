@@ -10,5 +10,10 @@ button.urgent, button.urgent:hover:enabled { background: var(--brass); color: va
 @media (max-width: 900px) {
   footer { flex-direction: column; align-items: stretch; padding: 0 12px 8px }
   p { flex: none; min-height: 3lh; align-content: center; font-size: 14px; line-height: 1.25 }
-  button { flex: 1; min-height: 36px; padding-block: 0 }
+  button { flex: 1; min-width: max-content; min-height: 36px; padding: 0 4px }
+}
+
+/* Beside the cards on a small phone, there's only room for the words. */
+@media (max-width: 639px) and (orientation: landscape) {
+  button :global(svg) { display: none }
 }
