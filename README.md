@@ -8,6 +8,11 @@ It's a web page of HTML and SVG, written in Stet. Stet's pages are experimental,
     stet test --scripts # needs Node 22.15 or later, and Chromium
     stet prove
 
+## Questions for the owner
+- **Should Undo take back Start over?** It's beside Undo, and erases the game in one press, for good. Best scores stay.
+- **Should riders board in the order that they came?** They board in the town's fixed order, so a newcomer can pass someone who has waited longer. A change could alter towns and their pars.
+- **Should the page rescue scores that it can't read?** If any part of what's saved is damaged, it starts again with no stars, and says nothing. The browser keeps the old text under `water-trams.unread`.
+
 ## Playing
 Press the buckets on a line's card to fill its upper car, and then **Release**. Or press the car and its wheel in the picture. **How to play** lists the keys. Pouring is free, and so are **Undo** and **Hint**. The page tells you when a town can't be finished any more, and **Rewind** goes back to where it still could.
 
@@ -58,8 +63,10 @@ These hold for any town and any moves, in every call that returns. They're about
 ## What's only tested
 - **That every town opens, and each number keeps its town.** test/every_town.stet generates all 999, and compares each with its par and fingerprint in test/towns.txt. That runs as native code. slow/every_town_as_js.sh does the same as JavaScript, which is what players get, so run it after a change of the generator, the search or the toolchain.
 - **That the search ends, and finds plans that work.** It's compared with trying every move on 500 random towns, of which 100 have five terraces, two expresses and two porters. It's also compared on towns 1 to 14 and 17, and late in a game of five Far Coast towns.
-- The reason that's given for a dead end, the words of a hint, the stars and the town of the day.
+- The reason that's given for a refusal or a dead end, the words of a hint, the stars and the town of the day.
 - Keeping scores and games in the browser, including from two tabs and from the first version.
+- That the page makes each move that the rules allow, however fast they come.
+- That it fits windows from 320 by 256 pixels up.
 - All else that the page shows and does.
 
 ## The code
