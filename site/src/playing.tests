@@ -17,6 +17,44 @@ pub fn send(tab: BrowserTab, letter: Str, buckets: Int) {
   wait(4s)
 }
 
+// These two finish town 1.
+pub fn make_par(tab: BrowserTab) {
+  send(tab, "A", 3)
+  send(tab, "B", 1)
+  send(tab, "A", 2)
+}
+
+pub fn go_one_over(tab: BrowserTab) {
+  send(tab, "A", 3)
+  send(tab, "A", 1)
+  send(tab, "B", 1)
+  send(tab, "A", 2)
+}
+
+pub fn town_name(tab: BrowserTab) -> Text {
+  wait(100ms)
+  tab.texts(css(".tally h2")).join("")
+}
+
+pub fn choose_town(tab: BrowserTab, number: Int) {
+  tab.click("Towns")
+  tab.click(css("#town-{number}"))
+  wait(100ms)
+}
+
+// The total that the chart shows.
+pub fn stars(tab: BrowserTab) -> Text {
+  tab.click("Towns")
+  total = tab.texts(css(".chart header .muted")).join("")
+  tab.click("Close")
+  total
+}
+
+pub fn reload(tab: BrowserTab) {
+  tab.reload()
+  wait(100ms)
+}
+
 pub fn guide(tab: BrowserTab) -> Text { tab.texts(css("#guide")).join("") }
 
 // The riders at home, the releases and the par.

@@ -1,27 +1,9 @@
 // Finishing towns, moving between them, and coming back later.
 import random
 import test_tabs { BrowserTab, css, open_tab, wait }
-import ./playing { figures, gauges, ledger, open_town, send, tally }
+import ./playing { figures, gauges, go_one_over, ledger, make_par, open_town, send, tally, town_name }
 
 with test_tabs
-
-fn make_par(tab: BrowserTab) {
-  send(tab, "A", 3)
-  send(tab, "B", 1)
-  send(tab, "A", 2)
-}
-
-fn go_one_over(tab: BrowserTab) {
-  send(tab, "A", 3)
-  send(tab, "A", 1)
-  send(tab, "B", 1)
-  send(tab, "A", 2)
-}
-
-fn town_name(tab: BrowserTab) -> Text {
-  wait(100ms)
-  tab.texts(css(".tally h2")).join("")
-}
 
 test "making par earns three stars, and leads to a fresh game in the next town" {
   tab = open_town(1)
