@@ -1,6 +1,8 @@
 // Playing on after a save has failed.
-import test_tabs
-import ./playing { choose_town, ledger, make_par, open_town, reload, send, stars, tally }
+import random
+import test_tabs { BrowserTab }
+import ./playing { choose_town, ledger, make_par, open_town, reload, send, stars, stored, tally }
+import ./rules/town { Move }
 
 with test_tabs
 
@@ -30,4 +32,49 @@ test "a score that couldn't be saved is saved later, from another town" {
   for tab in [first, second] { reload(tab) }
   expect stars(first) == "3 stars"
   expect ledger(first)[1] == "1" and ledger(second)[1] == "1"
+}
+
+// Goes to town 1, finishes it on par or one over, and comes back.
+fn make_score(tab: BrowserTab, releases: Int, home: Int) {
+  choose_town(tab, 1)
+  wasted = if releases == 4 { "a shift+a " } else { "" }
+  for key in "a a a shift+a {wasted}b shift+b a a shift+a".split(' ') { tab.press(key) }
+  choose_town(tab, home)
+}
+
+// What one tab has done: the game in a town of its own, and its scores in town 1.
+data Work { moves: List<Move> = [], scores: List<Int> = [] }
+
+test "whenever there's room, a move saves all of its tab's work, and spares the other's" {
+  set_time_limit(120s)
+  var rng = random.new(each(0..6)), done = [Work {}, Work {}], kept = [Work {}, Work {}]
+  (homes, tabs) = ([2, 3], [open_town(2), open_town(3)])
+  for tab in tabs { tab.set_frame_rate(1) }
+  for _ in 0..12 {
+    (turn, is_full) = (rng.below(2), rng.chance(0.5))
+    for tab in tabs { tab.set_storage_full(is_full) }
+    if rng.chance(0.25) {
+      releases = 3 + rng.below(2)
+      make_score(tabs[turn], releases, homes[turn])
+      done[turn].scores.push(releases)
+    } else if not done[turn].moves.is_empty() and rng.chance(0.4) {
+      tabs[turn].click("Undo")
+      done[turn].moves = []
+    } else {
+      tabs[turn].click("Line A, bucket 1")
+      move: Move = if done[turn].moves.size % 2 == 0 { :fill(0) } else { :drain(0) }
+      done[turn].moves.push(move)
+    }
+
+    if not is_full {
+      kept[turn] = done[turn]
+      expect not tabs[turn].is_visible(notice)
+    }
+
+    logbook = stored(tabs[turn])
+    expect logbook.bests.get(1)?.releases == (kept[0].scores + kept[1].scores).min()
+    for i, home in homes {
+      expect (logbook.unfinished.get(home) else []) == kept[i].moves
+    }
+  }
 }

@@ -1,5 +1,7 @@
 // Steps and questions that the page's tests share.
+import json
 import test_tabs { BrowserTab, css, open_tab, wait }
+import ./coast/logbook { Logbook }
 
 // The sound is off, since the quick simulated browser has no audio.
 pub fn open_town(number: Int, browser: Str = "tab") -> BrowserTab {
@@ -53,6 +55,11 @@ pub fn stars(tab: BrowserTab) -> Text {
 pub fn reload(tab: BrowserTab) {
   tab.reload()
   wait(100ms)
+}
+
+pub fn stored(tab: BrowserTab) -> Logbook {
+  text = tab.stored(:local, "water-trams") else panic("nothing was saved")
+  json.try_decode<Logbook>(text) else panic("what was saved is damaged")
 }
 
 pub fn guide(tab: BrowserTab) -> Text { tab.texts(css("#guide")).join("") }
