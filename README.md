@@ -22,6 +22,8 @@ There are 999 towns. Each is generated from its number, so an address such as `?
 
 Scores and unfinished games are kept in the browser. A town has one game, which all the tabs that show it share. Once it's finished in one, the others go back to the start.
 
+If a save fails, the page says so until one succeeds. Once there's room, that tab's next move saves its game, and the scores and games that it couldn't save before. A better score stays, and so does what other tabs have saved for other towns. Until then the tab keeps its unsaved game, even if another tab plays the same town, and its next move replaces that tab's game.
+
 ## The rules
 From the brief:
 1. A pair moves only when its upper car, counting riders and water, outweighs the lower one.

@@ -1,7 +1,9 @@
 // Playing on after a save has failed.
 import random
 import test_tabs { BrowserTab }
-import ./playing { choose_town, ledger, make_par, open_town, reload, send, stars, stored, tally }
+import ./playing {
+  choose_town, go_one_over, ledger, make_par, open_town, reload, send, stars, stored, tally,
+}
 import ./rules/town { Move }
 
 with test_tabs
@@ -32,6 +34,39 @@ test "a score that couldn't be saved is saved later, from another town" {
   for tab in [first, second] { reload(tab) }
   expect stars(first) == "3 stars"
   expect ledger(first)[1] == "1" and ledger(second)[1] == "1"
+}
+
+test "a score that's saved late spares a better one, and a game that was begun since" {
+  set_time_limit(120s)
+  (first, second) = (open_town(1), open_town(1))
+  first.set_storage_full(true)
+  go_one_over(first)
+  choose_town(first, 3)
+  first.set_storage_full(false)
+  make_par(second)
+  second.click("Play again")
+  second.click("Line A, bucket 1")
+  first.click("Line A, bucket 1")
+  expect stored(first).bests.get(1)?.releases == 3 and stored(first).game(1) == [Move.fill(0)]
+}
+
+test "an unsaved game outlasts another tab's move in its town, but only while it's being played" {
+  (first, second) = (open_town(1), open_town(1))
+  first.set_storage_full(true)
+  send(first, "A", 3)
+  first.set_storage_full(false)
+  second.click("Line A, bucket 1")
+  second.click("Line A, bucket 2")
+  if each(true, false) {
+    send(first, "B", 1)
+    expect tally(first) == ["3/4", "2", "3"] and tally(second) == ["3/4", "2", "3"]
+    second.click("Undo")
+    expect tally(first) == ["2/4", "1", "3"]
+  } else {
+    choose_town(first, 3)
+    first.click("Line A, bucket 1")
+    expect stored(first).game(1) == [Move.fill(0), Move.fill(0)]
+  }
 }
 
 // Goes to town 1, finishes it on par or one over, and comes back.

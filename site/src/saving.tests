@@ -1,7 +1,9 @@
 // Finishing towns, moving between them, and coming back later.
 import random
 import test_tabs { BrowserTab, css, open_tab, wait }
-import ./playing { figures, gauges, go_one_over, ledger, make_par, open_town, send, tally, town_name }
+import ./playing {
+  figures, gauges, go_one_over, ledger, make_par, open_town, send, tally, town_name,
+}
 
 with test_tabs
 

@@ -5,13 +5,14 @@ import ../coast/coast {
   Stretch, TownNumber, last_charted, last_town, name_of, town_of_the_day, towns_per_stretch,
 }
 import ../state/game
+import ../state/saves
 import ./finish { Stars }
 
 pub view Chart(on.close) {
   var today = town_of_the_day(Clock.now())
   var surprise = last_charted + 1 + Random.below(last_town - last_charted)
-  live stars = game.logbook.bests.values().sum(best => best.stars())
-  live beyond = game.logbook.towns_played().filter(number => number > last_charted)
+  live stars = saves.logbook.bests.values().sum(best => best.stars())
+  live beyond = saves.logbook.towns_played().filter(number => number > last_charted)
 
   <dialog.Dialog class="chart" aria-label="The coast" on.close={on.close()}>
     <header>
@@ -50,7 +51,7 @@ view TownLink(number: TownNumber, on.pick) {
     aria-current={if game.puzzle?.number == number { "page" }}
     on.click={on.pick()}
   >
-    <small>{number}<Stars count={game.logbook.bests.get(number)?.stars() else 0}/></small>
+    <small>{number}<Stars count={saves.logbook.bests.get(number)?.stars() else 0}/></small>
     <b>{name_of(number)}</b>
   </a>
 }

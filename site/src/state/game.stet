@@ -5,12 +5,13 @@ import tab
 import worker
 import ../coast/coast { TownNumber }
 import ../coast/generator { Puzzle, generate }
-import ../coast/logbook { Logbook, Score }
+import ../coast/logbook { Score }
 import ../picture/motion { Motion }
 import ../rules/town { Move, Town }
 import ../search/plan { Plan, solve }
 import ./history { back_to_safety, undone }
 import ./reel
+import ./saves
 import ./sounds
 
 pub var puzzle: Puzzle? = none
@@ -22,6 +23,9 @@ pub var refused: Move? = none
 // A hint lasts until the next release.
 var wants_hint = false
 
+// A game that couldn't be saved is only in this tab, so it doesn't give way to another tab's.
+var has_unsaved_moves = false
+
 pub live town: Town? = @puzzle?.start.after(@moves)
 
 live best_plan: Plan? = if @town is some(town) { solve(town) } else { none }
@@ -31,8 +35,7 @@ pub live hint: Plan? = if @wants_hint { @best_plan } else { none }
 // The score appears once the picture has shown the last rider home.
 pub live score: Score? = if reel.showing is none { final_score() } else { none }
 
-live saved = storage.slot("water-trams", Logbook {}, on.outside_change: catch_up())
-pub live logbook = @saved.value
+live other_tabs = storage.watch(saves.key, on.outside_change: catch_up())
 
 // The address names the town, so that it can be shared.
 live addressed = TownNumber.of(router.query("town")?.to_int() else 0)
@@ -41,12 +44,13 @@ task open_town {
   restart on @addressed
 
   number = @addressed else {
-    router.replace("?town={@logbook.last_visited}")
+    saves.read_again()
+    router.replace("?town={saves.logbook.last_visited}")
     return
   }
 
   @puzzle = none
-  @saved.change(it => it.last_visited = number)
+  saves.change(it => it.last_visited = number)
   made = await worker.run(() => generate(number)) else generate(number)
   @puzzle = made
   jump_to(saved_moves(made))
@@ -55,24 +59,23 @@ task open_town {
 // A town has one game, whichever tab it's played in. A tab that fell behind would save its old
 // moves over the newer ones.
 fn catch_up() {
-  if @saved.found is none { return }
-  latest = saved_moves(@puzzle else return)
-
-  // A finished game isn't kept, so its result stays up until another game is begun.
-  is_up_to_date = if final_score() is none { latest == @moves } else { latest.is_empty() }
-  if not is_up_to_date { jump_to(latest) }
+  opened = @puzzle else return saves.read_again()
+  known = saves.logbook.game(opened.number)
+  saves.read_again()
+  latest = saved_moves(opened)
+  if latest != known and saves.is_whole and not @has_unsaved_moves { jump_to(latest) }
 }
 
 // A browser may freeze a hidden tab, which then misses what the others save.
 task read_when_shown {
   run while tab.visible
 
-  @saved.read_again()
+  catch_up()
 }
 
 // A saved game that the rules refuse counts as not begun.
 fn saved_moves(opened: Puzzle) -> List<Move> {
-  found = @logbook.unfinished.get(opened.number) else []
+  found = saves.logbook.game(opened.number)
   if opened.start.after(found) is none { [] } else { found }
 }
 
@@ -125,7 +128,9 @@ pub fn undo() { go_back_to(undone(@moves)) }
 
 pub fn start_over() { go_back_to([]) }
 
-pub fn leave_dead_end() { go_back_to(back_to_safety((@puzzle else return).start, @moves)) }
+pub fn leave_dead_end() {
+  go_back_to(back_to_safety((@puzzle else return).start, @moves))
+}
 
 fn go_back_to(take kept: List<Move>) {
   jump_to(kept)
@@ -136,6 +141,7 @@ fn jump_to(take kept: List<Move>) {
   @moves = kept
   @refused = none
   @wants_hint = false
+  @has_unsaved_moves = false
   reel.cut()
 }
 
@@ -148,8 +154,10 @@ fn final_score() -> Score? {
 fn save() {
   (number, played) = ((@puzzle else return).number, @moves)
   if final_score() is some(earned) {
-    @saved.change(it => it.note_finish(number, earned))
+    saves.change(it => it.note_finish(number, earned))
   } else {
-    @saved.change(it => it.note_moves(number, played))
+    saves.change(it => it.note_moves(number, played))
   }
+
+  @has_unsaved_moves = saves.has_failed and saves.logbook.unfinished.has(number)
 }
