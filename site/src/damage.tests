@@ -1,6 +1,10 @@
 // Opening the page when what the browser holds has been damaged.
+import json
+import random
 import test_tabs { BrowserTab, open_blank_tab, wait }
-import ./playing { ledger, reload, stars, tally }
+import ./coast/logbook { Logbook, Score }
+import ./playing { ledger, reload, stars, stored, tally }
+import ./rules/town { Move }
 
 with test_tabs
 
@@ -36,4 +40,50 @@ test "if nothing can be read, the page starts afresh and says so, but not on a f
   tab = open_holding(text)
   expect stars(tab) == "0 stars" and ledger(tab) == ["6", "0", "0"]
   expect tab.is_visible(notice) == (text is not none)
+}
+
+// An entry whose town, value or whole shape is wrong. It may name a town that has a sound entry.
+fn spoiled(edit rng: random.Rng, value: Str) -> Text {
+  junk: List<Text> = [
+    `"x"`, "null", "0", "1000", "1e999", `{}`, `{"releases":3}`, `{"par":1,"par":2}`,
+    `[{"fill":0},{"fill":-1}]`, `"\ud800"`, "[".repeat(300) + "]".repeat(300),
+  ]
+
+  bad = junk[rng.below(junk.size)]
+  ["[{bad},{value}]", "[{2 + rng.below(5)},{bad}]", bad][rng.below(3)]
+}
+
+test "every sound entry is kept, whatever damage lies around it" {
+  set_time_limit(120s)
+  var rng = random.new(each(0..25)), sound = Logbook {}, is_damaged = rng.chance(0.2)
+  var bests = List<Text>(), games = List<Text>()
+  visited = if is_damaged { spoiled(edit rng, "1") } else { "1" }
+  for town in 2..=6 {
+    score = Score { releases: 3 + rng.below(3), par: 3 }
+    moves = List.filled(1 + rng.below(2), Move.fill(0))
+    sound.bests[town] = score
+    sound.unfinished[town] = moves
+    bests.push(json.encode((town, score)))
+    games.push(json.encode((town, moves)))
+    if rng.chance(0.3) { bests.push(spoiled(edit rng, json.encode(score))) }
+    if rng.chance(0.3) { games.push(spoiled(edit rng, json.encode(moves))) }
+  }
+
+  rng.shuffle(edit bests)
+  rng.shuffle(edit games)
+  text = `{"last_visited":`
+    + visited
+    + `,"bests":[`
+    + bests.join(",")
+    + `],"unfinished":[`
+    + games.join(",")
+    + `]}`
+  is_damaged = is_damaged or bests.size + games.size > 10
+
+  tab = open_holding(text)
+  is_told = tab.is_visible(notice)
+  tab.click("Line A, bucket 1")
+  sound.unfinished[1] = [:fill(0)]
+  expect stored(tab) == sound and is_told == is_damaged
+  expect tab.stored(:local, "water-trams.unread") == if is_damaged { some(text) } else { none }
 }
