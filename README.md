@@ -11,7 +11,6 @@ It's a web page of HTML and SVG, written in Stet. Stet's pages are experimental,
 ## Questions for the owner
 - **Should Undo take back Start over?** It's beside Undo, and erases the game in one press, for good. Best scores stay.
 - **Should riders board in the order that they came?** They board in the town's fixed order, so a newcomer can pass someone who has waited longer. A change could alter towns and their pars.
-- **Should the page rescue scores that it can't read?** If any part of what's saved is damaged, it starts again with no stars, and says nothing. The browser keeps the old text under `water-trams.unread`.
 
 ## Playing
 Press the buckets on a line's card to fill its upper car, and then **Release**. Or press the car and its wheel in the picture. **How to play** lists the keys. Pouring is free, and so are **Undo** and **Hint**. The page tells you when a town can't be finished any more, and **Rewind** goes back to where it still could.
@@ -23,6 +22,8 @@ There are 999 towns. Each is generated from its number, so an address such as `?
 Scores and unfinished games are kept in the browser. A town has one game, which all the tabs that show it share. Once it's finished in one, the others go back to the start.
 
 If a save fails, the page says so until one succeeds. Once there's room, that tab's next move saves its game, and the scores and games that it couldn't save before. A better score stays, and so does what other tabs have saved for other towns. Until then the tab keeps its unsaved game, even if another tab plays the same town, and its next move replaces that tab's game.
+
+If what's saved is damaged, each score and each game that can still be read is kept. Text that isn't JSON, such as one that was cut short, is a fresh start. A game that the rules refuse is dropped when its town is opened. Each time the page says "Some saved progress couldn't be read.", until that's dismissed or a move is made. The browser keeps the old text under `water-trams.unread`.
 
 ## The rules
 From the brief:
@@ -86,5 +87,5 @@ Saved scores and links name a town by its number, so any change to the generator
 The page uses Stet's look, icons, dialog and shortcuts. These parts were left:
 - **extra/undo** keeps copies of a value. A game here is its list of moves, which is also what's saved, so Undo just shortens the list, and still works after a reload.
 - **extra/zoomable** zooms on a double click, and pressing a car twice has to add two buckets.
-- **toasts** and **tooltips** go away by themselves. Hints and refusals need to stay while the player thinks, so they have a strip under the picture.
+- **toasts** and **tooltips** go away by themselves. Hints and refusals need to stay while the player thinks, so they have a strip under the picture. A toast that stays is drawn over dialogs, where on a phone it would hide part of the chart, so the notice of damage is the look's alert.
 - **extra/data_table** and **tabs** weren't needed for the chart of towns, which is a short grid of links with nothing to sort.

@@ -4,6 +4,7 @@ import widgets/shortcuts
 import ./coast/coast { name_of, stretch_of }
 import ./coast/generator { Puzzle }
 import ./controls/chart { Chart }
+import ./controls/damage_notice { DamageNotice }
 import ./controls/finish { Finish }
 import ./controls/guide { Guide }
 import ./controls/help { Basics, Help }
@@ -15,6 +16,7 @@ import ./picture/scene { Scene }
 import ./rules/town { Town }
 import ./state/game
 import ./state/reel
+import ./state/saves
 import ./state/sounds
 
 const config = site.Config { base: "./" }
@@ -64,6 +66,7 @@ view Game(puzzle: Puzzle, town: Town) {
       <ol id="terraces" class="sr-only" aria-label="Terraces">
         for terrace in 0..town.cisterns.size { <li>{describe_terrace(town, terrace)}</li> }
       </ol>
+      if saves.is_damage_shown { <DamageNotice/> }
     </div>
     <Guide town={town} number={puzzle.number}/>
     <aside aria-label="Controls" tabindex="-1">

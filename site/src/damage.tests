@@ -3,7 +3,7 @@ import json
 import random
 import test_tabs { BrowserTab, open_blank_tab, wait }
 import ./coast/logbook { Logbook, Score }
-import ./playing { ledger, reload, stars, stored, tally }
+import ./playing { choose_town, ledger, open_town, reload, send, stars, stored, tally }
 import ./rules/town { Move }
 
 with test_tabs
@@ -40,6 +40,53 @@ test "if nothing can be read, the page starts afresh and says so, but not on a f
   tab = open_holding(text)
   expect stars(tab) == "0 stars" and ledger(tab) == ["6", "0", "0"]
   expect tab.is_visible(notice) == (text is not none)
+}
+
+test "the notice stays until it's dismissed, and then stays away" {
+  text = each(damaged, "nonsense")
+  tab = open_holding(text)
+  tab.click("Hint")
+  tab.click("Release line A")  // This is refused.
+  wait(1m)
+  choose_town(tab, 2)
+  choose_town(tab, 1)
+  expect tab.is_visible(notice)
+  reload(tab)
+  expect tab.is_visible(notice)
+  tab.click("Dismiss")
+  expect not tab.is_visible(notice)
+  reload(tab)
+  expect not tab.is_visible(notice) and tab.stored(:local, "water-trams.unread") == text
+}
+
+test "a move ends the notice even if it can't be saved, and the rescued stars are saved later" {
+  tab = open_holding(damaged)
+  tab.set_storage_full(true)
+  tab.click("Line A, bucket 2")
+  expect not tab.is_visible(notice)
+  tab.set_storage_full(false)
+  tab.click("Line A, bucket 3")
+  expect stored(tab).bests.size == 2 and tab.stored(:local, "water-trams.unread") == damaged
+}
+
+test "a game that the rules refuse is reported like any other damage" {
+  text = `{"bests":[[2,{"releases":3,"par":3}]],"unfinished":[[1,[{"fill":0},{"release":0}]]]}`
+  tab = open_holding(text)
+  expect tab.is_visible(notice) and ledger(tab) == ["6", "0", "0"]
+  tab.click("Dismiss")
+  reload(tab)
+  expect not tab.is_visible(notice) and stars(tab) == "3 stars"
+  expect tab.stored(:local, "water-trams.unread") == text
+}
+
+test "a game in play outlasts damage to its entry, and another tab's save after that" {
+  (tab, other) = (open_town(1), open_town(2))
+  send(tab, "A", 3)
+  text = json.encode(stored(tab))
+  tab.store(:local, "water-trams", text.replace("fill", each("release", "nonsense")))
+  expect tab.is_visible(notice)
+  other.click("Line A, bucket 1")
+  expect tally(tab) == ["2/4", "1", "3"]
 }
 
 // An entry whose town, value or whole shape is wrong. It may name a town that has a sound entry.

@@ -62,7 +62,7 @@ pub fn Logbook.note_finish(edit self, town: TownNumber, score: Score) {
   @note_score(town, score)
 }
 
-fn Logbook.note_score(edit self, town: TownNumber, score: Score) {
+internal fn Logbook.note_score(edit self, town: TownNumber, score: Score) {
   if @bests.get(town) is some(best) and best.releases <= score.releases { return }
   @bests[town] = score
 }

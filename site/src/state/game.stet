@@ -50,7 +50,7 @@ task open_town {
   }
 
   @puzzle = none
-  saves.change(it => it.last_visited = number)
+  saves.note_visit(number)
   made = await worker.run(() => generate(number)) else generate(number)
   @puzzle = made
   jump_to(saved_moves(made))
@@ -63,7 +63,10 @@ fn catch_up() {
   known = saves.logbook.game(opened.number)
   saves.read_again()
   latest = saved_moves(opened)
-  if latest != known and saves.is_whole and not @has_unsaved_moves { jump_to(latest) }
+
+  // The game in play outlasts its saved copy being erased or damaged.
+  if latest.is_empty() and not saves.is_whole { return }
+  if latest != known and not @has_unsaved_moves { jump_to(latest) }
 }
 
 // A browser may freeze a hidden tab, which then misses what the others save.
@@ -76,7 +79,9 @@ task read_when_shown {
 // A saved game that the rules refuse counts as not begun.
 fn saved_moves(opened: Puzzle) -> List<Move> {
   found = saves.logbook.game(opened.number)
-  if opened.start.after(found) is none { [] } else { found }
+  if opened.start.after(found) is not none { return found }
+  saves.drop_damaged_game(opened.number)
+  []
 }
 
 task celebrate {
@@ -106,6 +111,7 @@ pub fn play(move: Move) -> ignorable Bool {
   @moves.push(move)
   reel.show(Motion { before, move, after })
   sounds.announce(move, after.lines[move.line()].water)
+  saves.hide_damage()
   save()
   true
 }
@@ -122,6 +128,11 @@ pub fn set_tank(line: Size, buckets: Int) {
 pub fn ask_for_hint() {
   @wants_hint = true
   @refused = none
+}
+
+pub fn dismiss_damage() {
+  saves.hide_damage()
+  save()
 }
 
 pub fn undo() { go_back_to(undone(@moves)) }

@@ -1,36 +1,77 @@
 // The logbook that the browser keeps for all of its tabs.
 import json
 import storage
+import ../coast/coast { TownNumber }
 import ../coast/logbook { Logbook }
+import ../coast/salvage { salvage }
 
 pub const key = "water-trams"
 
-// The slot writes the logbook, and shows the notice if it can't. It's not used for reading, since
-// it takes nothing from other tabs after a save has failed.
-live slot = storage.slot(key, Logbook {})
+// The slot writes the logbook, keeps a copy of any damaged text that it replaces, and shows the
+// notice if it fails. It's not used for reading, since it takes nothing from other tabs after that.
+live slot = storage.slot(key, never_saved())
 pub live has_failed = @slot.has_failed
 
 // What the browser held when this tab last read or wrote it.
 var stored = Logbook {}
 
-// The same, with any changes that couldn't be saved.
+// The same, with any changes that haven't been saved.
 pub var logbook = Logbook {}
 
 // Whether the last read found a logbook, and all of it could be read.
 pub var is_whole = false
 
+// The text that the last read found, if it was damaged.
+var damaged_text: Text? = none
+pub var is_damage_shown = false
+
+// A slot won't write its default over damaged text, so this has an empty game, as no save does.
+fn never_saved() -> Logbook {
+  var odd = Logbook {}
+  odd.unfinished[1] = []
+  odd
+}
+
 pub fn read_again() {
-  found = json.try_decode<Logbook>(Storage.get(:local, key) else "")
-  @is_whole = found is not none
-  newest = found else Logbook {}
+  text = Storage.get(:local, key)
+  found = json.try_decode<Logbook>(text else "")
+  newest = found else salvage(text else "")
   @logbook = newest.with_changes(@stored, @logbook)
   @stored = newest
+
+  @is_whole = found is not none
+  damaged = if @is_whole { none } else { text }
+  if damaged is not none and damaged != @damaged_text { @is_damage_shown = true }
+  @damaged_text = damaged
 }
 
 // Saves this change, and any that couldn't be saved before, on top of what other tabs have saved.
 pub fn change(make_change: fn(edit Logbook)) {
   read_again()
   make_change(edit @logbook)
+  write()
+}
+
+// A visit leaves damaged text where it is, so that the notice comes back after a reload.
+pub fn note_visit(town: TownNumber) {
+  read_again()
+  @logbook.last_visited = town
+  if @damaged_text is none { write() }
+}
+
+// A game that the rules refuse is damaged too, but that only shows once its town is open.
+pub fn drop_damaged_game(town: TownNumber) {
+  _ = Storage.set(:local, "{key}.unread", Storage.get(:local, key))
+  @logbook.note_moves(town, [])
+  @is_whole = false
+  @is_damage_shown = true
+}
+
+pub fn hide_damage() { @is_damage_shown = false }
+
+fn write() {
   @slot.set(@logbook)
-  if not @slot.has_failed { @stored = @logbook }
+  if @slot.has_failed { return }
+  @stored = @logbook
+  @damaged_text = none
 }

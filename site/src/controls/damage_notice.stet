@@ -1,0 +1,8 @@
+import ../state/game
+
+pub view DamageNotice() {
+  <div class="alert warning" role="alert">
+    <span>"Some saved progress couldn't be read."</span>
+    <button on.click={game.dismiss_damage()}>"Dismiss"</button>
+  </div>
+}
