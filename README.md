@@ -9,11 +9,12 @@ It's a web page of HTML and SVG, written in Stet. Stet's pages are experimental,
     stet prove
 
 ## Questions for the owner
-- **Should Undo take back Start over?** It's beside Undo, and erases the game in one press, for good. Best scores stay.
 - **Should riders board in the order that they came?** They board in the town's fixed order, so a newcomer can pass someone who has waited longer. A change could alter towns and their pars.
 
 ## Playing
 Press the buckets on a line's card to fill its upper car, and then **Release**. Or press the car and its wheel in the picture. **How to play** lists the keys. Pouring is free, and so are **Undo** and **Hint**. The page tells you when a town can't be finished any more, and **Rewind** goes back to where it still could.
+
+Undo also takes back **Start over**, and the whole game returns, with any water poured since the last release. That works in the tab where it was pressed, until a move is made in that town in any tab, or the player leaves the town or reloads. A hint or a refused move doesn't end it, and a finished game isn't brought back. A tab only knows of another's moves by what's saved, so it misses one that couldn't be saved, or that left no trace while the browser had it frozen.
 
 Moves needn't wait for the picture. But releasing a line again while it's rolling, with no move between, is taken for a double click and ignored.
 

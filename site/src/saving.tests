@@ -88,14 +88,20 @@ test "a game goes the same in one tab as it does spread over several" {
     :tool("Undo"), :tool("Start over"), :tool("Rewind"), :reload,
   ]
 
-  var rng = random.new(each(0..8))
+  var rng = random.new(each(0..8)), eraser = 0
   (tabs, elsewhere) = ([open_town(4), open_town(4)], open_town(5))
   alone = open_town(4, browser: "another")
   for tab in [tabs[0], tabs[1], elsewhere, alone] { tab.set_frame_rate(1) }
   for _ in 0..15 {
     step = steps[rng.below(steps.size)]
+    drawn = rng.below(tabs.size)
+
+    // Only the tab that started over can take that back, or give it up by reloading.
+    is_erased = alone.is_disabled("Start over") and alone.is_enabled("Undo")
+    if not is_erased { eraser = drawn }
+    turn = if step is :tool("Undo") | :reload { eraser } else { drawn }
     take_step(alone, step)
-    take_step(tabs[rng.below(tabs.size)], step)
+    take_step(tabs[turn], step)
     take_step(elsewhere, :pour("A"))
     for tab in tabs { expect figures(tab) == figures(alone) }
   }

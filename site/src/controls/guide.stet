@@ -22,7 +22,7 @@ pub view Guide(town: Town, number: Int) {
       }
     </p>
     <div class="tools">
-      <button disabled={game.moves.is_empty()} on.click={game.undo()}>
+      <button disabled={not game.can_undo} on.click={game.undo()}>
         <Icon name={icons.undo_2}/>"Undo"
       </button>
       <button disabled={game.moves.is_empty()} on.click={game.start_over()}>

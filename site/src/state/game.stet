@@ -17,6 +17,10 @@ import ./sounds
 pub var puzzle: Puzzle? = none
 pub var moves: List<Move> = []
 
+// The game that Start over put away, for as long as Undo can bring it back.
+var erased: List<Move>? = none
+pub live can_undo = not @moves.is_empty() or @erased is not none
+
 // The last move that was tried, if the rules refused it.
 pub var refused: Move? = none
 
@@ -60,13 +64,16 @@ task open_town {
 // moves over the newer ones.
 fn catch_up() {
   opened = @puzzle else return saves.read_again()
-  known = saves.logbook.game(opened.number)
+  (known, best) = (saves.logbook.game(opened.number), saves.logbook.bests.get(opened.number))
   saves.read_again()
   latest = saved_moves(opened)
 
   // The game in play outlasts its saved copy being erased or damaged.
   if latest.is_empty() and not saves.is_whole { return }
   if latest != known and not @has_unsaved_moves { jump_to(latest) }
+
+  // A tab that slept through a whole game finds only its score.
+  if saves.logbook.bests.get(opened.number) != best { @erased = none }
 }
 
 // A browser may freeze a hidden tab, which then misses what the others save.
@@ -108,6 +115,7 @@ pub fn play(move: Move) -> ignorable Bool {
 
   @refused = none
   if move is :release(_) { @wants_hint = false }
+  @erased = none
   @moves.push(move)
   reel.show(Motion { before, move, after })
   sounds.announce(move, after.lines[move.line()].water)
@@ -135,9 +143,13 @@ pub fn dismiss_damage() {
   save()
 }
 
-pub fn undo() { go_back_to(undone(@moves)) }
+pub fn undo() { go_back_to(@erased else undone(@moves)) }
 
-pub fn start_over() { go_back_to([]) }
+pub fn start_over() {
+  unfinished = if final_score() is none { some(@moves) } else { none }
+  go_back_to([])
+  @erased = unfinished
+}
 
 pub fn leave_dead_end() {
   go_back_to(back_to_safety((@puzzle else return).start, @moves))
@@ -150,6 +162,7 @@ fn go_back_to(take kept: List<Move>) {
 
 fn jump_to(take kept: List<Move>) {
   @moves = kept
+  @erased = none
   @refused = none
   @wants_hint = false
   @has_unsaved_moves = false
