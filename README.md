@@ -16,7 +16,7 @@ Press the buckets on a line's card to fill its upper car, and then **Release**. 
 
 Undo also takes back **Start over**, and the whole game returns, with any water poured since the last release. That works in the tab where it was pressed, until a move is made in that town in any tab, or the player leaves the town or reloads. A hint or a refused move doesn't end it, and a finished game isn't brought back. A tab only knows of another's moves by what's saved, so it misses one that couldn't be saved, or that left no trace while the browser had it frozen.
 
-Moves needn't wait for the picture. But releasing a line again while it's rolling, with no move between, is taken for a double click and ignored.
+Moves needn't wait for the picture. But releasing a line again while it's rolling, with no move between, is taken for a double click and ignored. A double click or tap on Rewind only rewinds.
 
 There are 999 towns. Each is generated from its number, so an address such as `?town=42` is the same puzzle for everyone. The first 18 bring in the ideas one at a time, and there's a town of the day. Par earns three stars, one over earns two, and any other finish one.
 

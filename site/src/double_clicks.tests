@@ -15,6 +15,21 @@ test "a double click on Rewind only rewinds, and Hint works afterwards" {
   expect guide(tab).ends_with("You can finish in 11 releases.")
 }
 
+test "a double tap on Rewind only rewinds too" {
+  set_time_limit(120s)
+  tab = open_town(1)
+  tab.tap(bring_up(tab, :rewind))
+  wait(100ms)
+  tab.tap("Hint")
+  expect tally(tab)[1] == "1" and tab.count(css(".hinted")) == 0
+}
+
+test "the keyboard keeps its place after Rewind" {
+  tab = open_town(1)
+  tab.press_in(bring_up(tab, :rewind), "enter")
+  expect tab.is_focused("Hint")
+}
+
 // The controls that give way to something else when they're pressed.
 type Fleeting = rewind | play_again | next_town | close_help | close_chart | town_link | dismiss
 

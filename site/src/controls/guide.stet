@@ -28,14 +28,19 @@ pub view Guide(town: Town, number: Int) {
       <button disabled={game.moves.is_empty()} on.click={game.start_over()}>
         <Icon name={icons.rotate_ccw}/>"Start over"
       </button>
-      <button
-        class.urgent={game.is_dead_end}
-        disabled={town.is_everyone_home()}
-        on.click={if game.is_dead_end { game.leave_dead_end() } else { game.ask_for_hint() }}
-      >
-        <Icon name={if game.is_dead_end { icons.life_buoy } else { icons.lightbulb }}/>
-        if game.is_dead_end { "Rewind" } else { "Hint" }
-      </button>
+      // As they're two buttons, a double click or tap on Rewind doesn't press Hint.
+      if game.is_dead_end {
+        <button class="urgent" on.click={rewind()}><Icon name={icons.life_buoy}/>"Rewind"</button>
+      } else {
+        <button id="hint" disabled={town.is_everyone_home()} on.click={game.ask_for_hint()}>
+          <Icon name={icons.lightbulb}/>"Hint"
+        </button>
+      }
     </div>
   </footer>
+}
+
+fn rewind() {
+  game.leave_dead_end()
+  Window.focus("hint")
 }
