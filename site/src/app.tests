@@ -173,6 +173,16 @@ test "a hint follows the player through one release, and counts what's been wast
   expect guide(tab) == "Add 1 bucket to line B. You can finish in 4 releases."
 }
 
+test "once a release has been made, a hint tells those to come from the total" {
+  tab = open_town(1)
+  send(tab, "A", 3)
+  tab.click("Hint")
+  expect guide(tab).ends_with("You can finish in 2 more releases, for 3 in all.")
+  send(tab, "B", 1)
+  tab.click("Hint")
+  expect guide(tab) == "Add 2 buckets to line A. You can finish in 1 more release, for 3 in all."
+}
+
 test "Undo puts a hint away" {
   tab = open_town(1)
   tab.click("Line A, bucket 1")
