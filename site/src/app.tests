@@ -203,12 +203,20 @@ test "a hint says when to park water" {
   expect tab.texts(css("#forecast-0")) == ["ready"]
 }
 
-test "doing just what the hints say finishes a large town at par" {
+test "doing just what the hints say finishes a large town at par, and each counts what's left" {
   set_time_limit(120s)
   tab = open_town(19)
   tab.set_frame_rate(4)
   while not tab.is_disabled("Hint") {
     tab.click("Hint")
+    left = 13 - (tally(tab)[1].to_int() else panic("the tally has no number"))
+    count = match left {
+      13 => "13 releases"
+      1 => "1 more release, for 13 in all"
+      else => "{left} more releases, for 13 in all"
+    }
+
+    expect guide(tab).ends_with(" You can finish in {count}.")
     obey(tab, guide(tab))
   }
 
