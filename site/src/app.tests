@@ -170,7 +170,7 @@ test "a hint follows the player through one release, and counts what's been wast
 
   send(tab, "A", 1)
   tab.click("Hint")
-  expect guide(tab) == "Add 1 bucket to line B. You can finish in 4 releases."
+  expect guide(tab) == "Add 1 bucket to line B. You can finish in 2 more releases, for 4 in all."
 }
 
 test "once a release has been made, a hint tells those to come from the total" {

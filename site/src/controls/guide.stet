@@ -2,7 +2,7 @@
 import icons { Icon }
 import ../rules/town { Town }
 import ../state/game
-import ./words { advise, explain_dead_end, explain_refusal, lesson }
+import ./words { advise, count_to_finish, explain_dead_end, explain_refusal, lesson }
 
 pub view Guide(town: Town, number: Int) {
   <footer>
@@ -16,7 +16,7 @@ pub view Guide(town: Town, number: Int) {
         {explain_dead_end(town)}
       } else if game.hint is some(plan) and advise(town, plan) is some(advice) {
         <strong>{advice}</strong>
-        " You can finish in {(town.releases + plan.turns.size).with_noun("release", "releases")}."
+        " {count_to_finish(town.releases, plan.turns.size)}"
       } else {
         {lesson(number, town.releases)}
       }

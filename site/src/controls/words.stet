@@ -44,6 +44,14 @@ pub fn advise(town: Town, plan: Plan) -> Text? {
   }
 }
 
+pub fn count_to_finish(made: Int, left: Int) -> Text {
+  if made == 0 {
+    return "You can finish in {left.with_noun("release", "releases")}."
+  }
+
+  "You can finish in {left.with_noun("more release", "more releases")}, for {made + left} in all."
+}
+
 // A dead end is the water's fault, unless even endless water wouldn't help.
 pub fn explain_dead_end(town: Town) -> Text {
   if stages_of(town)[0].fewest is none {
