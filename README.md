@@ -8,9 +8,6 @@ It's a web page of HTML and SVG, written in Stet. Stet's pages are experimental,
     stet test --scripts # needs Node 22.15 or later, and Chromium
     stet prove
 
-## Questions for the owner
-- **Should riders board in the order that they came?** They board in the town's fixed order, so a newcomer can pass someone who has waited longer. A change could alter towns and their pars.
-
 ## Playing
 Press the buckets on a line's card to fill its upper car, and then **Release**. Or press the car and its wheel in the picture. **How to play** lists the keys. Pouring is free, and so are **Undo** and **Hint**. The page tells you when a town can't be finished any more, and **Rewind** goes back to where it still could.
 
@@ -35,7 +32,7 @@ From the brief:
 Where the brief was silent:
 - A rider weighs one bucket, and a porter two. Cars have two or three seats.
 - A car that would run past someone's terrace counts as going away from it. Riders take the free seat that goes furthest, and stay in it.
-- A town's riders have a fixed order. If more want a car than it has seats, the earlier ones board, however long the others have waited and whatever they weigh. The picture draws each queue in that order, from the tracks outward.
+- A town's riders have a fixed order. If more want a car than it has seats, the earlier ones board, however long the others have waited and whatever they weigh. So the front of a queue boards first, and a newcomer may be placed ahead of someone who has waited. The towns and their pars depend on that. The picture draws each queue from the tracks outward, and it's shown again among the controls, front first, for each terrace where someone is waiting.
 - Cisterns overflow into the sea, and the Quay has none.
 - Water can be poured back, or parked in a car to make room in the cistern. The par allows for that.
 

@@ -10,7 +10,17 @@ header button:hover { background: #ffffff22 }
 
 .game { display: grid; grid-template: "stage controls" minmax(0, 1fr) "guide controls" auto / minmax(0, 1fr) clamp(320px, 50%, 400px) }
 .stage { grid-area: stage; position: relative; min-height: 0; overflow: hidden }
-aside { grid-area: controls; display: flex; flex-direction: column; gap: 6px; padding: 10px 12px; overflow-y: auto; background: var(--paper) }
+aside { --cell: 30px; --card-padding: 7px 8px; grid-area: controls; display: flex; flex-direction: column; gap: 6px; padding: 10px 12px; overflow-y: auto; background: var(--paper) }
+
+/* Six cards have to fit on a laptop's screen. */
+@media (orientation: landscape) and (max-height: 840px) {
+  aside.crowded { --cell: 26px; --card-padding: 6px }
+}
+
+/* Where the picture's own queues can be read, the cards come first, and never move. */
+@media (min-width: 901px) and (min-height: 600px) {
+  aside > :global(:is(.queue, ul)) { order: 1 }
+}
 
 .tally { display: flex; align-items: end; justify-content: space-between; gap: 8px; padding: 0 2px }
 hgroup { display: block }

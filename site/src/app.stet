@@ -11,6 +11,7 @@ import ./controls/help { Basics, Help }
 import ./controls/keys
 import ./controls/ledger { Ledger }
 import ./controls/line_card { LineCard }
+import ./controls/queue { Queue }
 import ./controls/words { describe_terrace }
 import ./picture/scene { Scene }
 import ./rules/town { Town }
@@ -69,12 +70,13 @@ view Game(puzzle: Puzzle, town: Town) {
       if saves.is_damage_shown { <DamageNotice/> }
     </div>
     <Guide town={town} number={puzzle.number}/>
-    <aside aria-label="Controls" tabindex="-1">
+    <aside aria-label="Controls" tabindex="-1" class.crowded={town.lines.size > 5}>
       <Tally puzzle={puzzle} town={town}/>
       <Ledger town={town}/>
       if game.score is some(score) {
         <Finish number={puzzle.number} score={score}/>
       } else {
+        for terrace in reverse 0..town.cisterns.size { <Queue town={town} terrace={terrace}/> }
         for index in 0..town.lines.size { <LineCard town={town} index={index}/> }
         if stretch_of(puzzle.number) == :coves { <Basics/> }
       }

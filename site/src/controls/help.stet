@@ -43,5 +43,12 @@ pub view Basics() {
         "They take any free seat toward the terrace whose number they wear, and change lines by themselves."
       </span>
     </li>
+    <li>
+      <Icon name={icons.list_ordered}/>
+      <span>
+        <b>"The front of a queue boards first. "</b>
+        "A town's riders have a fixed order, so a newcomer may be placed ahead of someone who has waited."
+      </span>
+    </li>
   </ul>
 }

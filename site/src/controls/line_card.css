@@ -1,5 +1,4 @@
 fieldset {
-  --cell: 30px;
   --livery: var(--stopping);
   display: grid;
   grid-template-columns: minmax(0, 1fr) 88px;
@@ -7,29 +6,21 @@ fieldset {
   min-width: 0;
   margin: 0;
   scroll-margin: 8px;
-  padding: 7px 10px 8px;
+  padding-block: var(--card-padding);
+  padding-inline: 10px;
   border: 1px solid var(--border);
   border-radius: 12px;
   background: var(--card);
 }
 fieldset.express { --livery: var(--express) }
 
-/* Six cards have to fit on a laptop's screen. */
-@media (orientation: landscape) and (max-height: 840px) {
-  fieldset.crowded { --cell: 26px; padding-block: 6px }
-}
-
 h3 { grid-column: 1 / -1; display: flex; align-items: center; gap: 6px; margin: 0 0 2px; font: 600 14px var(--font-sans) }
 h3 .muted { font-weight: 400 }
 .letter { width: 32px; margin-right: 2px; border-radius: 6px; background: var(--livery); color: #fff; line-height: 21px; text-align: center }
-.stop { display: flex; align-items: center; gap: 4px }
-.stop b { width: 18px; border-radius: 50%; background: var(--terrace); box-shadow: 0 0 0 1px #0003; color: var(--ink); font-size: 12px; line-height: 18px; text-align: center }
 
 /* The rows share their columns, which narrow together when a load is very long. */
 .load { grid-column: 1; display: grid; grid-template-columns: 38px repeat(var(--cells), minmax(0, var(--cell))); align-items: center; gap: 2px; height: var(--cell) }
 .weight { display: flex; align-items: center; gap: 2px; font-size: 16px }
-.passenger { width: 100%; height: var(--cell); border-radius: 6px; background: #39445f }
-.passenger.porter { grid-column: span 2 }
 
 .bucket { display: grid; place-content: center; min-width: 0; min-height: 0; width: 100%; height: var(--cell); padding: 0; border: 1.5px solid #2b9bd6; border-radius: 6px; color: #2b9bd6; cursor: pointer; transition: background 0.15s }
 .bucket.dry { border: 1.5px dashed var(--input); color: var(--input); opacity: 0.6 }

@@ -1,10 +1,11 @@
 // A line's controls. Each unit of weight is one cell wide, so the longer row is the heavier car.
 import icons { Icon }
-import ../names { line_letter, terrace_name }
-import ../picture/figure { Figure }
+import ../names { line_letter }
 import ../rules/town { Town }
 import ../state/game
-import ./words { describe_rider, forecast }
+import ./passenger { Passenger }
+import ./stop { Stop }
+import ./words { forecast }
 
 pub view LineCard(town: Town, index: Size) {
   live line = town.lines[index]
@@ -24,7 +25,6 @@ pub view LineCard(town: Town, index: Size) {
     id="card-{index}"
     aria-label="Line {@letter}"
     class.express={@line.is_express()}
-    class.crowded={town.lines.size > 5}
     class.hinted={@is_hinted}
     disabled={town.is_everyone_home()}
   >
@@ -61,21 +61,9 @@ pub view LineCard(town: Town, index: Size) {
   </fieldset>
 }
 
-view Stop(terrace: Size) {
-  <span class="stop terrace-{terrace}"><b>{terrace + 1}</b>{terrace_name(terrace)}</span>
-}
-
 view Passengers(town: Town, index: Size, terrace: Size) {
   for i, rider in town.riders if rider.is_in_car(index, terrace) key i {
-    <svg
-      class="passenger"
-      class.porter={rider.weight > 1}
-      viewBox="-12 -38 24 36"
-      role="img"
-      aria-label={describe_rider(rider)}
-    >
-      <Figure rider={rider} looks={i} is_barrel_down={true}/>
-    </svg>
+    <Passenger rider={rider} looks={i}/>
   }
 }
 

@@ -1,6 +1,6 @@
 // The sentences that tell the player what's going on.
 import ../names { line_letter, terrace_name }
-import ../rules/riders { Rider }
+import ../rules/riders { Rider, queue_at }
 import ../rules/town { Move, Town }
 import ../search/plan { Plan }
 import ../search/timetable { stages_of }
@@ -82,9 +82,7 @@ pub fn describe_terrace(town: Town, terrace: Size) -> Text {
     "{cistern.water} of {buckets(cistern.capacity)}"
   }
 
-  queue = town.riders
-    .filter(rider => rider.at == terrace and rider.aboard is none and not rider.is_home())
-    .map(rider => describe_rider(rider))
+  queue = queue_at(town.riders, terrace).map(index => describe_rider(town.riders[index]))
   waiting = if queue.is_empty() { "" } else { " Waiting: {queue.join(", ")}." }
   "The {terrace_name(terrace)} has {water}.{waiting}"
 }

@@ -23,6 +23,23 @@ pub fn head_count(riders: [Rider], line: Int, terrace: Int) -> Int {
   riders.count(rider => rider.is_in_car(line, terrace))
 }
 
+// Those who are waiting at a terrace, by their places in the list, which is the order of boarding.
+pub fn queue_at(riders: [Rider], terrace: Size) -> List<Size> {
+  claim every i, rider in riders {
+    result.has(i) == (rider.at == terrace and rider.home != terrace and rider.aboard is none)
+  }
+
+  claim every i in result { i < riders.size }
+  claim every place in 1..result.size { result[place - 1] < result[place] }
+
+  var queue = List<Size>()
+  for i, rider in riders {
+    if rider.at == terrace and rider.aboard is none and not rider.is_home() { queue.push(i) }
+  }
+
+  queue
+}
+
 pub spec fn is_on_course(lines: [Line], rider: Rider) -> Bool {
   line = rider.aboard else return true
   line < lines.size and lines[line].goes_toward(rider.at, rider.home)

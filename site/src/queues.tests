@@ -1,0 +1,51 @@
+// Seeing who boards next.
+import test_tabs { BrowserTab, css }
+import ./playing { open_town, send }
+
+with test_tabs
+
+// A queue's riders, as a screen reader names them.
+fn queue(tab: BrowserTab, terrace: Str) -> List<Text> {
+  riders = "aside [aria-label='Queue at the {terrace}'] .passenger"
+  List.filled_by(tab.count(css(riders)), i => tab.name_of(css("{riders}:nth-of-type({i + 1})")))
+}
+
+test "a queue is among the controls, front first and as large as on the cards, until it's gone" {
+  set_time_limit(120s)
+  tab = open_town(42)
+  (width, height) = each((390, 700), (1280, 800))
+  tab.resize(width, height)
+  expect tab.texts(css(".queue h3")) == ["1 Quay queue"]
+  expect queue(tab, "Quay") == ["a porter for the Summit", "a rider for the Summit"]
+
+  waiting = tab.bounding_boxes(css(".queue .passenger"))
+  seated = tab.bounding_boxes(css("#card-5 .passenger"))[0]
+  expect tab.bounding_box(css(".queue .front", text: "Front")).x < waiting[0].x < waiting[1].x
+  expect (waiting[1].width, waiting[1].height) == (seated.width, seated.height)
+
+  send(tab, "F", 3)
+  expect tab.count(css(".queue")) == 0
+}
+
+test "a phone shows the queues without scrolling, and a laptop still shows six cards" {
+  set_time_limit(120s)
+  tab = open_town(42)
+  (width, height, part) = each((390, 700, ".queue"), (1280, 800, "#card-5"))
+  tab.resize(width, height)
+  box = tab.bounding_box(css(part))
+  expect box.y + box.height <= F64(height)
+}
+
+test "a newcomer may go to the front of a queue" {
+  tab = open_town(220)
+  expect queue(tab, "Gardens") == ["a porter for the Chapel"]
+  send(tab, "E", 1)
+  expect queue(tab, "Gardens") == ["a rider for the Summit", "a porter for the Chapel"]
+}
+
+test "How to play says who boards first" {
+  tab = open_town(4)
+  tab.click("How to play")
+  expect tab.has_text(css(".help"), "The front of a queue boards first.")
+  expect tab.has_text(css(".help"), "a newcomer may be placed ahead of someone who has waited")
+}
