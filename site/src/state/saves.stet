@@ -13,16 +13,15 @@ live slot = storage.slot(key, never_saved())
 pub live has_failed = @slot.has_failed
 
 // What the browser held when this tab last read or wrote it.
+var stored_text: Text? = none
 var stored = Logbook {}
 
 // The same, with any changes that haven't been saved.
 pub var logbook = Logbook {}
 
-// Whether the last read found a logbook, and all of it could be read.
+// Whether the browser held a logbook, and all of it could be read.
 pub var is_whole = false
 
-// The text that the last read found, if it was damaged.
-var damaged_text: Text? = none
 pub var is_damage_shown = false
 
 // A slot won't write its default over damaged text, so this has an empty game, as no save does.
@@ -34,15 +33,14 @@ fn never_saved() -> Logbook {
 
 pub fn read_again() {
   text = Storage.get(:local, key)
+  if text == @stored_text { return }
   found = json.try_decode<Logbook>(text else "")
   newest = found else salvage(text else "")
   @logbook = newest.with_changes(@stored, @logbook)
   @stored = newest
-
   @is_whole = found is not none
-  damaged = if @is_whole { none } else { text }
-  if damaged is not none and damaged != @damaged_text { @is_damage_shown = true }
-  @damaged_text = damaged
+  if text is not none and not @is_whole { @is_damage_shown = true }
+  @stored_text = text
 }
 
 // Saves this change, and any that couldn't be saved before, on top of what other tabs have saved.
@@ -56,7 +54,7 @@ pub fn change(make_change: fn(edit Logbook)) {
 pub fn note_visit(town: TownNumber) {
   read_again()
   @logbook.last_visited = town
-  if @damaged_text is none { write() }
+  if @is_whole or @stored_text is none { write() }
 }
 
 // A game that the rules refuse is damaged too, but that only shows once its town is open.
@@ -73,5 +71,6 @@ fn write() {
   @slot.set(@logbook)
   if @slot.has_failed { return }
   @stored = @logbook
-  @damaged_text = none
+  @stored_text = Storage.get(:local, key)
+  @is_whole = true
 }
