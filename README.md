@@ -47,6 +47,7 @@ These hold for any town and any moves, in every call that returns. They're about
 - A move leaves the water in every other car and cistern alone. It never changes a line's ends, seats or tank, a cistern's capacity, or a rider's weight or home.
 - A rider moves exactly when their car does, keeps their seat until then, and never ends up further from home or past it.
 - No car has more riders than seats, and nobody waits beside a free seat that's going their way. Riders board in their order, and each takes the free seat that goes furthest.
+- A terrace's queue has exactly those who are waiting there, in that order.
 - A release counts as one, pouring doesn't count, and a refused move changes nothing.
 - A new town has the lines, water and riders that it was given. A game is its moves, each made once and in order, and is refused if any of them is.
 
@@ -55,8 +56,10 @@ These hold for any town and any moves, in every call that returns. They're about
 - If the search finds no plan, which is what the page calls a dead end, no moves get everyone home.
 
 **Going back, and scores.**
-- Undo takes back the pouring since the last release, or else that release and the pouring before it. Rewind never takes back a turn after which everyone could still get home.
+- Unless it's taking back Start over, Undo takes back the pouring since the last release, or else that release and the pouring before it. Rewind never takes back a turn after which everyone could still get home.
 - Recording a finish never worsens a best score or makes one up. Recording a game or a finish leaves every other town's alone.
+- Merging a tab's unsaved work with what's been saved since never loses, worsens or makes up a score. A game that another tab has changed stays as that tab left it, and the rest are this tab's. Keeping track of what's unsaved, and writing the result, are only tested.
+- Of the entries that are read from a damaged save, every town keeps its best score and a game, and nothing is made up. Finding those entries in the text is only tested.
 
 ## What's checked on every call
 **That the par can be made,** and so can a hint's count. Each plan that the search finds is played through the rules before it's used, and the search panics if they disagree. Rewind uses the same check to know that it has gone back far enough. That the check never fails is only tested.
@@ -65,7 +68,8 @@ These hold for any town and any moves, in every call that returns. They're about
 - **That every town opens, and each number keeps its town.** test/every_town.stet generates all 999, and compares each with its par and fingerprint in test/towns.txt. That runs as native code. slow/every_town_as_js.sh does the same as JavaScript, which is what players get, so run it after a change of the generator, the search or the toolchain.
 - **That the search ends, and finds plans that work.** It's compared with trying every move on 500 random towns, of which 100 have five terraces, two expresses and two porters. It's also compared on towns 1 to 14 and 17, and late in a game of five Far Coast towns.
 - The reason that's given for a refusal or a dead end, the words of a hint, the stars and the town of the day.
-- Keeping scores and games in the browser, including from two tabs and from the first version.
+- Keeping scores and games in the browser, including from two tabs, after a failed save, from a damaged one and from the first version. A browser has no lock on this storage, so if two tabs save within a few milliseconds, one save may be lost.
+- That Start over and then Undo leaves an unfinished game as it was.
 - That the page makes each move that the rules allow, however fast they come.
 - That it fits windows from 320 by 256 pixels up.
 - All else that the page shows and does.
@@ -75,10 +79,10 @@ These hold for any town and any moves, in every call that returns. They're about
 |-|-|
 | rules/ | Lines, riders and the town, with their claims |
 | search/ | The search behind the par, the hints and the dead ends. pooled.stet and proofs/ are only for its proof |
-| coast/ | The generator, the towns' names and the scores |
-| state/ | The game in this tab, the queue of animations, and the sounds |
+| coast/ | The generator, the towns' names, the scores and their rescue |
+| state/ | The game in this tab, what the browser has saved, the queue of animations, and the sounds |
 | picture/ | The SVG, and the plain functions that place things in it |
-| controls/ | The cards, dialogs, keys and sentences |
+| controls/ | The cards, queues, dialogs, keys and sentences |
 
 Saved scores and links name a town by its number, so any change to the generator changes what they mean. So can a change to the rules, since the generator plays by them.
 
