@@ -9,11 +9,19 @@ It's a web page of HTML and SVG, written in Stet. Stet's pages are experimental,
     stet prove
 
 ## Playing
-Press the buckets on a line's card to fill its upper car, and then **Release**. Or press the car and its wheel in the picture. **How to play** lists the keys. Pouring is free, and so are **Undo** and **Hint**. The page tells you when a town can't be finished any more, and **Rewind** goes back to where it still could.
+Press the buckets on a line's card to fill its upper car, and then **Release**. Or press the car and its wheel in the picture. **How to play** lists the keys. Pouring is free, and so are **Undo**, **Hint** and **Preview**. A card also shows each car's free seats, and the level of the cistern that fills it.
+
+**Preview** shows what releasing a line would do, after adding the fewest buckets from its cistern that would move it. It never pours back, or borrows parked water. It says where the water would go, where each rider who'd travel or board would end up, and which lines' needs would change. A need is the fewest buckets in all that would move a line. The picture marks those riders and buckets with dashed outlines and pins. If the line can't be moved that way, it says only that the tank is too small, or else that the cistern is short. It never tells whether a release leads to a dead end, or keeps par.
+
+One preview shows at a time, and follows this tab's pouring. It closes on a second press, Escape, any release, Undo, Start over, Rewind, leaving the town, or another tab changing the game. A refused move leaves it open. It isn't a move, and isn't saved.
+
+The page tells you when a town can't be finished any more, and **Rewind** goes back to where it still could. It names a culprit, and marks it with a warning sign. If endless water would get everyone home, that's the lowest terrace such that endless water there and below would do. Otherwise it's the fewest lines that would need endless tanks as well, and on a tie, the first such set alphabetically.
+
+In a window up to 900 pixels wide, one card shows at a time, under a row of tabs. A hint brings up its line, and so does playing or previewing a line by the keys or the picture. Choosing another tab leaves a preview open.
 
 Undo also takes back **Start over**, and the whole game returns, with any water poured since the last release. That works in the tab where it was pressed, until a move is made in that town in any tab, or the player leaves the town or reloads. A hint or a refused move doesn't end it, and a finished game isn't brought back. A tab only knows of another's moves by what's saved, so it misses one that couldn't be saved, or that left no trace while the browser had it frozen.
 
-Moves needn't wait for the picture. But releasing a line again while it's rolling, with no move between, is taken for a double click and ignored. A double click or tap on Rewind only rewinds.
+The Home count, "Everyone is home.", the dead-end warning, its marks and Rewind wait until the picture has shown the release. Moves needn't wait, and the cards, queues, previews and hints follow the latest one. But releasing a line again while it's rolling, with no move between, is taken for a double click and ignored. A double click or tap on Rewind only rewinds.
 
 There are 999 towns. Each is generated from its number, so an address such as `?town=42` is the same puzzle for everyone. The first 18 bring in the ideas one at a time, and there's a town of the day. Par earns three stars, one over earns two, and any other finish one.
 
