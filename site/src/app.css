@@ -8,7 +8,8 @@ header button:hover { background: #ffffff22 }
 
 .loading { display: grid; place-content: center; background: linear-gradient(#5fb0d8, #c4e2e2, #ffe0a8); color: var(--ink); font: italic 22px var(--font-heading) }
 
-.game { display: grid; grid-template: "stage controls" minmax(0, 1fr) "guide controls" auto / minmax(0, 1fr) clamp(320px, 50%, 400px) }
+.game { --preview-width: 0px; position: relative; display: grid; grid-template: "stage controls" minmax(0, 1fr) "guide controls" auto / minmax(0, 1fr) clamp(320px, 50%, 400px) }
+.game.previewing { --preview-width: clamp(190px, 18vw, 300px) }
 .stage { grid-area: stage; position: relative; min-height: 0; overflow: hidden }
 aside { --cell: 30px; --card-padding: 7px 8px; grid-area: controls; display: flex; flex-direction: column; gap: 6px; padding: 10px 12px; overflow-y: auto; background: var(--paper) }
 

@@ -11,6 +11,7 @@ import ./controls/help { Basics, Help }
 import ./controls/keys
 import ./controls/ledger { Ledger }
 import ./controls/line_card { LineCard }
+import ./controls/preview_panel { PreviewPanel }
 import ./controls/queue { Queue }
 import ./controls/words { describe_terrace }
 import ./picture/scene { Scene }
@@ -55,7 +56,7 @@ view Page() {
 }
 
 view Game(puzzle: Puzzle, town: Town) {
-  <main class="game">
+  <main class="game" class.previewing={game.previewed is not none}>
     <div class="stage">
       <Scene
         town={town}
@@ -78,6 +79,7 @@ view Game(puzzle: Puzzle, town: Town) {
       } else {
         for terrace in reverse 0..town.cisterns.size { <Queue town={town} terrace={terrace}/> }
         for index in 0..town.lines.size { <LineCard town={town} index={index}/> }
+        <PreviewPanel town={town}/>
         if stretch_of(puzzle.number) == :coves { <Basics/> }
       }
     </aside>

@@ -64,6 +64,9 @@ pub fn stored(tab: BrowserTab) -> Logbook {
 
 pub fn guide(tab: BrowserTab) -> Text { tab.texts(css("#guide")).join("") }
 
+// The sentences of the preview that's open, if any is.
+pub fn preview(tab: BrowserTab) -> List<Text> { tab.texts(css(".preview p, .preview li")) }
+
 // The riders at home, the releases and the par.
 pub fn tally(tab: BrowserTab) -> List<Text> { tab.texts(css(".tally dd")) }
 

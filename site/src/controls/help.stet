@@ -50,5 +50,12 @@ pub view Basics() {
         "A town's riders have a fixed order, so a newcomer may be placed ahead of someone who has waited."
       </span>
     </li>
+    <li>
+      <Icon name={icons.eye}/>
+      <span>
+        <b>"Preview looks one release ahead. "</b>
+        "It shows where riders and water would go if you added the fewest buckets that would move a line, and released it. A line's need is the fewest buckets in all that would move it. Previewing isn't a move, and won't warn of a dead end."
+      </span>
+    </li>
   </ul>
 }

@@ -4,7 +4,7 @@ import ../names { line_letter }
 import ../rules/town { Move }
 import ../state/game
 
-pub type Order = play(Move) | undo | hint
+pub type Order = play(Move) | preview(Size) | close_preview | undo | hint
 
 pub fn commands_for(lines: Size) -> List<Command<Order>> {
   var commands = List<Command<Order>>()
@@ -14,9 +14,14 @@ pub fn commands_for(lines: Size) -> List<Command<Order>> {
     commands.push(command(:play(:fill(line)), "Add a bucket to line {letter}", key))
     commands.push(command(:play(:drain(line)), "Pour one back", "p {key}"))
     commands.push(command(:play(:release(line)), "Release line {letter}", "shift+{key}"))
+    commands.push(command(:preview(line), "Preview line {letter}", "v {key}"))
   }
 
-  commands + [command(:undo, "Undo", "u"), command(:hint, "Hint", "h")]
+  commands + [
+    command(:close_preview, "Close the preview", "escape"),
+    command(:undo, "Undo", "u"),
+    command(:hint, "Hint", "h"),
+  ]
 }
 
 fn command(id: Order, label: Str, keys: Str) -> Command<Order> {
@@ -26,6 +31,8 @@ fn command(id: Order, label: Str, keys: Str) -> Command<Order> {
 pub fn obey(order: Order) {
   match order {
     :play(move) => game.play(move)
+    :preview(line) => game.toggle_preview(line)
+    :close_preview => game.close_preview()
     :undo => game.undo()
     :hint => game.ask_for_hint()
   }

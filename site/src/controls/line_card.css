@@ -14,9 +14,9 @@ fieldset {
 }
 fieldset.express { --livery: var(--express) }
 
-h3 { grid-column: 1 / -1; display: flex; align-items: center; gap: 6px; margin: 0 0 2px; font: 600 14px var(--font-sans) }
+h3 { grid-column: 1; display: flex; flex-wrap: wrap; align-items: center; gap: 0 4px; margin: 0; font: 600 13px var(--font-sans) }
 h3 .muted { font-weight: 400 }
-.letter { width: 32px; margin-right: 2px; border-radius: 6px; background: var(--livery); color: #fff; line-height: 21px; text-align: center }
+.letter { width: 24px; border-radius: 6px; background: var(--livery); color: #fff; line-height: 21px; text-align: center }
 
 /* The rows share their columns, which narrow together when a load is very long. */
 .load { grid-column: 1; display: grid; grid-template-columns: 38px repeat(var(--cells), minmax(0, var(--cell))); align-items: center; gap: 2px; height: var(--cell) }
@@ -29,6 +29,9 @@ h3 .muted { font-weight: 400 }
 @media (hover: hover) {
   .bucket[aria-pressed="false"]:not(.dry):is(:hover, :has(~ .bucket:hover)) { background: #3db8f540 }
 }
+
+.look { grid-area: 1 / 2; gap: 4px; min-height: calc(var(--cell) - 2px); padding: 0; font-size: 13px }
+.look[aria-expanded="true"] { border-color: var(--ghost); background: var(--ghost); color: #fff }
 
 .release { grid-area: 2 / 2 / 4; display: grid; place-content: center; gap: 0; height: auto; padding: 0; color: var(--muted-foreground); font-weight: 700 }
 .release small { color: inherit; font-size: 12px; font-weight: 400 }

@@ -47,6 +47,15 @@ pub view LineCard(town: Town, index: Size) {
       if town.lower_weight(index) == 0 { <small class="muted">"empty"</small> }
     </div>
     <button
+      class="look"
+      aria-label="Preview line {@letter}"
+      aria-expanded={game.previewed == index}
+      aria-controls="preview"
+      on.click={game.toggle_preview(index)}
+    >
+      <Icon name={icons.eye}/>"Preview"
+    </button>
+    <button
       class="release"
       class.ready={@is_ready}
       aria-label="Release line {@letter}"

@@ -87,6 +87,10 @@ pub fn describe_terrace(town: Town, terrace: Size) -> Text {
   "The {terrace_name(terrace)} has {water}.{waiting}"
 }
 
+pub fn kind_of(rider: Rider) -> Text {
+  if rider.weight > 1 { "porter" } else { "rider" }
+}
+
 pub fn describe_rider(rider: Rider) -> Text {
-  "a {if rider.weight > 1 { "porter" } else { "rider" }} for the {terrace_name(rider.home)}"
+  "a {kind_of(rider)} for the {terrace_name(rider.home)}"
 }

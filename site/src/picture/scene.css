@@ -1,8 +1,8 @@
 svg { display: block; width: 100%; height: 100%; overflow: visible; user-select: none; touch-action: manipulation }
 
-/* On a wide screen, a small town leaves room for the sea. */
+/* On a wide screen, a small town leaves room for the sea, and any town for a preview's words. */
 @media (min-width: 901px) {
-  svg { max-width: calc(var(--span) * 0.112%); margin-left: auto }
+  svg { max-width: min(var(--span) * 0.112%, 100% - var(--preview-width)); margin-left: auto }
 }
 
 svg :global(.upper), svg :global(.wheel) { cursor: pointer }

@@ -7,6 +7,7 @@ import ../coast/coast { TownNumber }
 import ../coast/generator { Puzzle, generate }
 import ../coast/logbook { Score }
 import ../picture/motion { Motion }
+import ../rules/preview { Preview, preview_of }
 import ../rules/town { Move, Town }
 import ../search/plan { Plan, solve }
 import ./history { back_to_safety, undone }
@@ -27,10 +28,19 @@ pub var refused: Move? = none
 // A hint lasts until the next release.
 var wants_hint = false
 
+// The line whose preview is open.
+pub var previewed: Size? = none
+
 // A game that couldn't be saved is only in this tab, so it doesn't give way to another tab's.
 var has_unsaved_moves = false
 
 pub live town: Town? = @puzzle?.start.after(@moves)
+
+pub live preview: Preview? = if @town is some(town) and @previewed is some(line) {
+  preview_of(town, line)
+} else {
+  none
+}
 
 live best_plan: Plan? = if @town is some(town) { solve(town) } else { none }
 pub live is_dead_end = @town is not none and @best_plan is none
@@ -73,7 +83,10 @@ fn catch_up() {
   if latest != known and not @has_unsaved_moves { jump_to(latest) }
 
   // A tab that slept through a whole game finds only its score.
-  if saves.logbook.bests.get(opened.number) != best { @erased = none }
+  if saves.logbook.bests.get(opened.number) != best {
+    @erased = none
+    close_preview()
+  }
 }
 
 // A browser may freeze a hidden tab, which then misses what the others save.
@@ -114,7 +127,11 @@ pub fn play(move: Move) -> ignorable Bool {
   }
 
   @refused = none
-  if move is :release(_) { @wants_hint = false }
+  if move is :release(_) {
+    @wants_hint = false
+    close_preview()
+  }
+
   @erased = none
   @moves.push(move)
   reel.show(Motion { before, move, after })
@@ -137,6 +154,13 @@ pub fn ask_for_hint() {
   @wants_hint = true
   @refused = none
 }
+
+pub fn toggle_preview(line: Size) {
+  if (@town else return).is_everyone_home() { return }
+  @previewed = if @previewed == line { none } else { line }
+}
+
+pub fn close_preview() { @previewed = none }
 
 pub fn dismiss_damage() {
   saves.hide_damage()
@@ -166,6 +190,7 @@ fn jump_to(take kept: List<Move>) {
   @refused = none
   @wants_hint = false
   @has_unsaved_moves = false
+  close_preview()
   reel.cut()
 }
 
