@@ -61,6 +61,7 @@ view Game(puzzle: Puzzle, town: Town) {
       <Scene
         town={town}
         motion={reel.showing}
+        preview={game.preview}
         seed={puzzle.number}
         is_festive={game.score?.releases == puzzle.par}
         on.move={game.play(value)}

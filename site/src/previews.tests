@@ -1,5 +1,5 @@
 // Looking ahead.
-import test_tabs { css, wait }
+import test_tabs { BrowserTab, css, wait }
 import ./playing { choose_town, figures, guide, ledger, open_town, preview, send, tally }
 
 with test_tabs
@@ -127,4 +127,44 @@ test "there's nothing to preview once everyone is home" {
   tab = open_town(1)
   for key in "a a a shift+a b shift+b a a shift+a v a".split(' ') { tab.press(key) }
   expect preview(tab) == []
+}
+
+// Where each match stands in the picture, and what's written on it.
+fn standing(tab: BrowserTab, selector: Str) -> List<(Text, Text)> {
+  words = tab.texts(css(selector))
+  List.filled_by(words.size, i => {
+    place = tab.attribute(css(":nth-child({i + 1} of {selector})"), "transform")
+    (place else panic("it has no place"), words[i])
+  })
+}
+
+test "the picture marks just where each rider then ends up" {
+  set_time_limit(120s)
+  (number, letter, count) = each((1, "A", 2), (42, "F", 4), (325, "E", 2))
+  tab = open_town(number)
+  tab.set_frame_rate(4)
+  before = standing(tab, ".rider")
+  tab.click("Preview line {letter}")
+  marks = standing(tab, ".ghost-rider")
+  expect marks.size == count and standing(tab, ".rider") == before
+
+  send(tab, letter, 3)
+  after = standing(tab, ".rider")
+  expect marks.all(mark => after.has(mark)) and tab.count(css(".ghosts")) == 0
+}
+
+test "the picture marks the water for the cistern and the sea, and nothing if the line can't go" {
+  tab = open_town(42)
+  tab.click("Preview line C")
+  expect tab.texts(css(".to-cistern")) == [] and tab.texts(css(".to-sea")) == ["+2"]
+  tab.click("Line E, bucket 1")
+  expect tab.texts(css(".to-cistern")) == ["+1"] and tab.texts(css(".to-sea")) == ["+1"]
+
+  // The Gardens' floor is at y = 450, and its cistern would go from two buckets to four.
+  tab.click("Line E, bucket 3")
+  expect tab.texts(css(".to-cistern")) == ["+2"] and tab.texts(css(".to-sea")) == []
+  expect tab.attribute(css(".to-cistern"), "transform") == "translate(120.0 450.0)"
+  expect tab.count(css(".to-cistern rect[y='-44'][height='22']")) == 1
+  tab.click("Line D, bucket 3")
+  expect tab.count(css(".ghosts")) == 0
 }

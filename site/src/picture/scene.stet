@@ -1,7 +1,9 @@
 // The whole picture, from back to front.
+import ../rules/preview { Preview }
 import ../rules/town { Move, Town }
 import ./figure { Figure }
 import ./fireworks { Fireworks }
+import ./ghosts { Ghosts }
 import ./layout { Layout }
 import ./motion { Motion, Stream }
 import ./pose { PairPose, at_rest }
@@ -11,7 +13,14 @@ import ./terrace { Cistern, Ledge, Pipe }
 import ./tram { Cable, Car, Track, Wheel }
 
 // While a motion is playing, the picture may be a few moves behind `town`.
-pub view Scene(town: Town, motion: Motion?, seed: Int, is_festive: Bool, on.move: Move) {
+pub view Scene(
+  town: Town,
+  motion: Motion?,
+  preview: Preview?,
+  seed: Int,
+  is_festive: Bool,
+  on.move: Move,
+) {
   live layout = Layout(town)
   live pose = motion?.pose(@layout) else at_rest(@layout, town)
   live at_home = (motion?.before.riders else town.riders).filter(rider => rider.is_home())
@@ -61,6 +70,7 @@ pub view Scene(town: Town, motion: Motion?, seed: Int, is_festive: Bool, on.move
     if motion is some(moving) {
       for i, stream in moving.streams(@layout) key i { <Water stream={stream}/> }
     }
+    if preview is some(:goes(outcome)) { <Ghosts layout={@layout} outcome={outcome}/> }
   </svg>
 }
 

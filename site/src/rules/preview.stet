@@ -11,6 +11,7 @@ pub data Journey { key rider: Size, end: Spot }
 pub data NeedChange { key line: Size, was: Int, now: Int }
 
 pub data Outcome {
+  line: Size,
   added: Size,
   to_cistern: Int,
   to_sea: Int,
@@ -107,6 +108,7 @@ pub fn preview_of(town: Town, index: Size) -> Preview {
   after = town.after(turn_of(index, added)) else panic("the rules refuse a preview")
 
   :goes(Outcome {
+    line: index,
     added,
     to_cistern: after.cisterns[line.bottom].water - town.cisterns[line.bottom].water,
     to_sea: after.sea - town.sea,
