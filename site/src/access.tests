@@ -12,6 +12,7 @@ test "the keys fill, pour back, release, undo and ask for a hint" {
   for key in ["a", "a", "a", "a", "p", "a", "c"] { tab.press(key) }
   expect ledger(tab) == ["3", "3", "0"]
   for key in ["shift+a", "b", "shift+b"] { tab.press(key) }
+  wait(6s)
   expect tally(tab) == ["3/4", "2", "3"]
   for key in ["u", "h"] { tab.press(key) }
   expect guide(tab).starts_with("Add 1 bucket to line B.")

@@ -96,7 +96,7 @@ view Tally(puzzle: Puzzle, town: Town) {
     <dl>
       <div>
         <dt>"Home"</dt>
-        <dd>"{town.riders.count(rider => rider.is_home())}/{town.riders.size}"</dd>
+        <dd>"{game.shown_home}/{town.riders.size}"</dd>
       </div>
       <div><dt>"Releases"</dt><dd class.over={town.releases > puzzle.par}>{town.releases}</dd></div>
       <div><dt>"Par"</dt><dd>{puzzle.par}</dd></div>

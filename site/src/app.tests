@@ -101,9 +101,9 @@ test "a pair that's rolling ignores a second release, but other moves needn't wa
   expect not guide(tab).contains("won't move") and tab.texts(css("#forecast-0")) == ["rolling…"]
   tab.click("Line B, bucket 1")
   tab.click("Release line B")
-  expect tally(tab) == ["3/4", "2", "3"]
+  expect tally(tab) == ["0/4", "2", "3"]
   wait(6s)
-  expect gauges(tab) == ["2/4", "3/8"]
+  expect gauges(tab) == ["2/4", "3/8"] and tally(tab) == ["3/4", "2", "3"]
 }
 
 test "a pair that's been filled again can be released before the picture has caught up" {
@@ -111,9 +111,9 @@ test "a pair that's been filled again can be released before the picture has cau
   for key in ["a", "a", "a", "shift+a", "a"] { tab.press(key) }
   offered = tab.texts(css("#forecast-0"))
   tab.press("shift+a")
-  expect tally(tab) == ["2/4", "2", "3"] and offered == ["ready"]
+  expect tally(tab) == ["0/4", "2", "3"] and offered == ["ready"]
   wait(6s)
-  expect gauges(tab) == ["4/4", "2/8"]
+  expect gauges(tab) == ["4/4", "2/8"] and tally(tab) == ["2/4", "2", "3"]
 }
 
 test "someone who prefers less motion sees the result at once" {

@@ -7,7 +7,7 @@ import ./words { advise, count_to_finish, explain_dead_end, explain_refusal, les
 pub view Guide(town: Town, number: Int) {
   <footer>
     <p id="guide" role="status">
-      if town.is_everyone_home() {
+      if game.shown_home == town.riders.size {
         "Everyone is home."
       } else if game.refused is some(move) and explain_refusal(town, move) is some(reason) {
         <strong>{reason}</strong>

@@ -43,8 +43,12 @@ pub live preview: Preview? = if @town is some(town) and @previewed is some(line)
 }
 
 live best_plan: Plan? = if @town is some(town) { solve(town) } else { none }
-pub live is_dead_end = @town is not none and @best_plan is none
 pub live hint: Plan? = if @wants_hint { @best_plan } else { none }
+
+// The town as the picture last showed it at rest. What would spoil a ride follows this one.
+live shown_town: Town? = if reel.showing is some(motion) { motion.before } else { @town }
+pub live shown_home = @shown_town?.riders.count(rider => rider.is_home()) else 0
+pub live is_dead_end = @shown_town is some(shown) and solve(shown) is none
 
 // The score appears once the picture has shown the last rider home.
 pub live score: Score? = if reel.showing is none { final_score() } else { none }
@@ -108,6 +112,13 @@ task celebrate {
   run while @score is not none
 
   sounds.celebrate()
+}
+
+// A move that was refused during the ride mustn't hide the warning that follows it.
+task make_way_for_warning {
+  run while @is_dead_end
+
+  @refused = none
 }
 
 // A double click mustn't spend two releases. After any other move, a second one is meant.

@@ -1,0 +1,75 @@
+// What waits for the picture, and what doesn't.
+import test_tabs { css, wait }
+import ./playing { guide, open_town, preview, reload, send, tally }
+
+with test_tabs
+
+const warning = "Not everyone can get home from here."
+
+test "the Home count, the warning and Rewind wait for the ride" {
+  tab = open_town(42)
+  tab.click("Release line B")
+  for _ in 0..3 {
+    expect tally(tab) == ["0/9", "1", "11"] and not guide(tab).contains(warning)
+    expect not tab.is_visible("Rewind")
+    wait(1s)
+  }
+
+  expect tally(tab) == ["1/9", "1", "11"] and guide(tab).starts_with(warning)
+  expect tab.is_visible("Rewind")
+}
+
+test "when releases come faster than the picture, each one's news comes as its own ride ends" {
+  tab = open_town(1)
+  for key in "a a a shift+a a a shift+a b shift+b".split(' ') { tab.press(key) }
+  var news = List<(Text, Bool, Bool)>()
+  for _ in 0..40 {
+    now = (tally(tab)[0], guide(tab).contains(warning), tab.is_visible("Rewind"))
+    expect now.0 == "{tab.count(css(".house.lit"))}/4"
+    if news.last() != now { news.push(now) }
+    wait(200ms)
+  }
+
+  expect news
+    == [("0/4", false, false), ("2/4", false, false), ("2/4", true, true), ("3/4", true, true)]
+}
+
+test "cards and previews follow the latest move while the cars roll" {
+  tab = open_town(1)
+  for control in ["Line A, bucket 3", "Release line A", "Preview line B"] { tab.click(control) }
+  expect tally(tab)[0] == "0/4" and tab.texts(css("#card-0 .weight")) == ["0", "0"]
+  expect preview(tab)[0] == "Add 1 bucket. It sends 1 to the sea."
+  wait(4s)
+  expect preview(tab)[0] == "Add 1 bucket. It sends 1 to the sea."
+}
+
+test "nobody is said to be home before the last ride ends" {
+  tab = open_town(1)
+  send(tab, "A", 3)
+  send(tab, "B", 1)
+  for control in ["Line A, bucket 2", "Release line A"] { tab.click(control) }
+  expect tally(tab)[0] == "3/4" and guide(tab) != "Everyone is home."
+  wait(4s)
+  expect tally(tab)[0] == "4/4" and guide(tab) == "Everyone is home."
+}
+
+test "a refusal or a hint during the ride doesn't hide the warning" {
+  tab = open_town(1)
+  send(tab, "A", 3)
+  for key in ["a", "a", "shift+a", each("shift+b", "h")] { tab.press(key) }
+  expect not guide(tab).contains(warning)
+  wait(4s)
+  expect guide(tab).starts_with(warning)
+}
+
+test "a dead end that has no ride to wait for is told at once, and one that's undone never is" {
+  (tab, other) = (open_town(1), open_town(1))
+  send(tab, "A", 3)
+  for control in ["Line A, bucket 2", "Release line A"] { tab.click(control) }
+  expect guide(other).starts_with(warning)
+  is_reloaded = each(true, false)
+  if is_reloaded { reload(tab) } else { tab.click("Undo") }
+  expect guide(tab).starts_with(warning) == is_reloaded
+  wait(4s)
+  expect guide(tab).starts_with(warning) == is_reloaded
+}
