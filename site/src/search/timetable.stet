@@ -68,6 +68,14 @@ pub fn stages_of(town: Town) -> List<Stage> {
   timetable.stages
 }
 
+// A tank that could lift everyone at once is as good as endless.
+pub fn stages_with_endless_tanks(town: Town) -> List<Stage> {
+  tank = town.riders.sum(rider => rider.weight) + 1
+  var timetable = Timetable {}
+  _ = timetable.visit(town.lines.map(line => Line { ..line, tank, water: 0 }), town.riders)
+  timetable.stages
+}
+
 // Riders only ever get nearer to home, so the only way back to a stage is a run with empty cars.
 fn Timetable.visit(edit self, lines: [Line], riders: List<Rider>) -> Size {
   proved require are_well_seated(lines, riders) and is_nobody_left_out(lines, riders)

@@ -140,6 +140,38 @@ fn Search.offer(edit self, take visit: Visit, rest: Int) {
   @visits.push(visit)
 }
 
+// Whether everyone could get home, given endless water at `highest` and every terrace below it.
+// Any way will do, so this isn't steered. The endless stocks are kept at 0, so as not to tell
+// positions apart.
+pub fn is_saved_by_water(town: Town, stages: [Stage], highest: Size) -> Bool {
+  stores = stores_of(town)
+  var seen = Set<Position>()
+  var waiting: List<Position> = [Position { stage: 0, stocks: stocks_of(town) }]
+  while waiting.pop() is some(reached) {
+    var position = reached
+    position.stocks[..highest + 1].fill(0)
+    fewest = stages[position.stage].fewest else continue
+    if fewest == 0 { return true }
+    if seen.has(position) { continue }
+    for run in stages[position.stage].runs {
+      if town.lines[run.line].top <= highest {
+        waiting.push(Position { ..position, stage: run.next })
+        continue
+      }
+
+      (least, most) = water_range(town, stores, position.stocks, run)
+      for water in reverse least..most + 1 {
+        stocks = flow(town, stores, position.stocks, Turn { line: run.line, water })
+        waiting.push(Position { stage: run.next, stocks })
+      }
+    }
+
+    seen.add(position)
+  }
+
+  false
+}
+
 fn stores_of(town: Town) -> List<Store> {
   claim are_stores_of(town, result)
 
