@@ -9,6 +9,7 @@
   --brass: #f2b84b;
   --stopping: #1d7a5f;
   --express: #c23b35;
+  --alarm: #e0201b;
   --ghost: #b5179e;
   --paper: #f7eedb;
   --over-par: #b3352c;

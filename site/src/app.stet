@@ -62,6 +62,7 @@ view Game(puzzle: Puzzle, town: Town) {
         town={town}
         motion={reel.showing}
         preview={game.preview}
+        culprit={game.culprit}
         seed={puzzle.number}
         is_festive={game.score?.releases == puzzle.par}
         on.move={game.play(value)}

@@ -150,8 +150,7 @@ test "a dead end is announced, and Rewind goes back to just before the mistake" 
   send(tab, "A", 3)
   send(tab, "A", 2)  // This leaves one bucket at the top, and the last rider needs two.
   send(tab, "B", 1)
-  expect guide(tab)
-    == "Not everyone can get home from here. There isn't enough water where it's needed."
+  expect guide(tab) == "Not everyone can get home from here. The Gardens will run short of water."
   tab.click("Rewind")
   expect gauges(tab) == ["3/4", "3/8"] and tally(tab) == ["2/4", "1", "3"]
 }

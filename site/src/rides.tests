@@ -6,17 +6,17 @@ with test_tabs
 
 const warning = "Not everyone can get home from here."
 
-test "the Home count, the warning and Rewind wait for the ride" {
+test "the Home count, the warning, its marks and Rewind wait for the ride" {
   tab = open_town(42)
   tab.click("Release line B")
   for _ in 0..3 {
     expect tally(tab) == ["0/9", "1", "11"] and not guide(tab).contains(warning)
-    expect not tab.is_visible("Rewind")
+    expect not tab.is_visible("Rewind") and tab.count(css(".culprit")) == 0
     wait(1s)
   }
 
   expect tally(tab) == ["1/9", "1", "11"] and guide(tab).starts_with(warning)
-  expect tab.is_visible("Rewind")
+  expect tab.is_visible("Rewind") and tab.count(css(".culprit")) == 2
 }
 
 test "when releases come faster than the picture, each one's news comes as its own ride ends" {

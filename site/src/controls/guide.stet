@@ -2,7 +2,7 @@
 import icons { Icon }
 import ../rules/town { Town }
 import ../state/game
-import ./words { advise, count_to_finish, explain_dead_end, explain_refusal, lesson }
+import ./words { advise, count_to_finish, explain_refusal, lesson, name_culprit }
 
 pub view Guide(town: Town, number: Int) {
   <footer>
@@ -13,7 +13,7 @@ pub view Guide(town: Town, number: Int) {
         <strong>{reason}</strong>
       } else if game.is_dead_end {
         <strong>"Not everyone can get home from here. "</strong>
-        {explain_dead_end(town)}
+        if game.culprit is some(culprit) { {name_culprit(culprit)} }
       } else if game.hint is some(plan) and advise(town, plan) is some(advice) {
         <strong>{advice}</strong>
         " {count_to_finish(town.releases, plan.turns.size)}"

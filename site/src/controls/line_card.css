@@ -20,6 +20,8 @@ h3 .muted { font-weight: 400 }
 
 /* The rows share their columns, which narrow together when a load is very long. */
 .load { grid-column: 1; display: grid; grid-template-columns: 38px repeat(var(--cells), minmax(0, var(--cell))); align-items: center; gap: 2px; height: var(--cell) }
+.upper { grid-row: 2 }
+.lower { grid-row: 3 }
 .weight { display: flex; align-items: center; gap: 2px; font-size: 16px }
 
 .bucket { display: grid; place-content: center; min-width: 0; min-height: 0; width: 100%; height: var(--cell); padding: 0; border: 1.5px solid #2b9bd6; border-radius: 6px; color: #2b9bd6; cursor: pointer; transition: background 0.15s }
@@ -37,4 +39,6 @@ h3 .muted { font-weight: 400 }
 .release small { color: inherit; font-size: 12px; font-weight: 400 }
 .release.ready { border-color: #c98f1f; background: var(--brass); color: var(--ink) }
 
+fieldset > :global(.warning-badge) { grid-area: 3 / 1; place-self: center end }
+fieldset.culprit { border-color: var(--alarm); box-shadow: 0 0 0 2px var(--alarm) }
 fieldset.hinted { border-color: var(--brass); box-shadow: 0 0 0 3px var(--brass) }

@@ -1,7 +1,9 @@
 // A line's controls. Each unit of weight is one cell wide, so the longer row is the heavier car.
 import icons { Icon }
 import ../names { line_letter }
+import ../picture/warning { WarningBadge }
 import ../rules/town { Town }
+import ../search/culprit { blames_line }
 import ../state/game
 import ./passenger { Passenger }
 import ./stop { Stop }
@@ -12,6 +14,7 @@ pub view LineCard(town: Town, index: Size) {
   live letter = line_letter(index)
   live is_ready = town.refusal(:release(index)) is none
   live cells = max(town.upper_weight(index) - @line.water + @line.tank, town.lower_weight(index))
+  live is_culprit = blames_line(game.culprit, index)
   live is_hinted = game.hint?.moves.first()?.line() == index
 
   task come_into_view {
@@ -26,6 +29,7 @@ pub view LineCard(town: Town, index: Size) {
     aria-label="Line {@letter}"
     class.express={@line.is_express()}
     class.hinted={@is_hinted}
+    class.culprit={@is_culprit}
     disabled={town.is_everyone_home()}
   >
     <h3>
@@ -46,6 +50,7 @@ pub view LineCard(town: Town, index: Size) {
       <Passengers town={town} index={index} terrace={@line.bottom}/>
       if town.lower_weight(index) == 0 { <small class="muted">"empty"</small> }
     </div>
+    if @is_culprit { <WarningBadge/> }
     <button
       class="look"
       aria-label="Preview line {@letter}"

@@ -2,8 +2,8 @@
 import ../names { line_letter, terrace_name }
 import ../rules/riders { Rider, queue_at }
 import ../rules/town { Move, Town }
+import ../search/culprit { Culprit }
 import ../search/plan { Plan }
-import ../search/timetable { stages_of }
 
 pub fn buckets(count: Int) -> Text { count.with_noun("bucket", "buckets") }
 
@@ -52,12 +52,15 @@ pub fn count_to_finish(made: Int, left: Int) -> Text {
   "You can finish in {left.with_noun("more release", "more releases")}, for {made + left} in all."
 }
 
-// A dead end is the water's fault, unless even endless water wouldn't help.
-pub fn explain_dead_end(town: Town) -> Text {
-  if stages_of(town)[0].fewest is none {
-    "Sooner or later, a lower car will be too heavy for a full tank to lift."
-  } else {
-    "There isn't enough water where it's needed."
+pub fn name_culprit(culprit: Culprit) -> Text {
+  match culprit {
+    :water(terrace) => "The {terrace_name(terrace)} will run short of water."
+    :tanks([line]) => "Line {line_letter(line)} will get a load that its tank can't lift."
+    :tanks(lines) => {
+      letters = lines.map(line_letter)
+      last = letters.size - 1
+      "Lines {letters[..last].join(", ")} and {letters[last]} will get loads that their tanks can't lift."
+    }
   }
 }
 

@@ -1,8 +1,8 @@
 import ../rules/samples { hamlet, lower, upper }
 
-test "a dead end is blamed on the water only if more of it would help" {
-  expect explain_dead_end(hamlet([(1, 2)], water: 1)).contains("enough water")
-  expect explain_dead_end(hamlet([(1, 2), (1, 2), (1, 2)], water: 9)).contains("too heavy")
+test "three culprits are listed with commas" {
+  expect name_culprit(:tanks([0, 2, 5]))
+    == "Lines A, C and F will get loads that their tanks can't lift."
 }
 
 test "a forecast counts only what this release would spill" {

@@ -1,6 +1,7 @@
 // The whole picture, from back to front.
 import ../rules/preview { Preview }
 import ../rules/town { Move, Town }
+import ../search/culprit { Culprit, blames_line }
 import ./figure { Figure }
 import ./fireworks { Fireworks }
 import ./ghosts { Ghosts }
@@ -10,13 +11,15 @@ import ./pose { PairPose, at_rest }
 import ./scenery { Cliff, Sea, Sky }
 import ./street { Street }
 import ./terrace { Cistern, Ledge, Pipe }
-import ./tram { Cable, Car, Track, Wheel }
+import ./tram { Cable, Car, Track, Wheel, hub_of }
+import ./warning { WarningSign }
 
 // While a motion is playing, the picture may be a few moves behind `town`.
 pub view Scene(
   town: Town,
   motion: Motion?,
   preview: Preview?,
+  culprit: Culprit?,
   seed: Int,
   is_festive: Bool,
   on.move: Move,
@@ -54,12 +57,20 @@ pub view Scene(
             terrace={terrace}
             capacity={cistern.capacity}
             level={@pose.cisterns[terrace]}
+            is_culprit={culprit == Culprit.water(terrace)}
           />
         }
       </g>
     }
     for index, pair in @pose.pairs key index {
-      <Tramway layout={@layout} town={town} index={index} pair={pair} on.move={on.move(value)}/>
+      <Tramway
+        layout={@layout}
+        town={town}
+        index={index}
+        pair={pair}
+        is_culprit={blames_line(culprit, index)}
+        on.move={on.move(value)}
+      />
     }
     for index, pose in @pose.riders key index {
       <g class="rider" transform={pose.at.translation()} opacity={pose.opacity}>
@@ -74,10 +85,17 @@ pub view Scene(
   </svg>
 }
 
-view Tramway(layout: Layout, town: Town, index: Size, pair: PairPose, on.move: Move) {
+view Tramway(
+  layout: Layout,
+  town: Town,
+  index: Size,
+  pair: PairPose,
+  is_culprit: Bool,
+  on.move: Move,
+) {
   live line = town.lines[index]
 
-  <g id="line-{index}">
+  <g id="line-{index}" class.culprit={is_culprit}>
     <Track layout={layout} index={index} line={@line}/>
     <Cable layout={layout} index={index} line={@line} pair={pair}/>
     for side, car in [pair.left, pair.right] key side {
@@ -97,6 +115,14 @@ view Tramway(layout: Layout, town: Town, index: Size, pair: PairPose, on.move: M
       is_ready={town.refusal(:release(index)) is none}
       on.click={on.move(:release(index))}
     />
+    if is_culprit {
+      <g
+        class="warning-sign"
+        transform="{hub_of(layout, index, @line).translation()} translate(54 -8)"
+      >
+        <WarningSign/>
+      </g>
+    }
   </g>
 }
 

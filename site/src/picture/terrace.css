@@ -9,6 +9,8 @@
 .water { fill: var(--water) }
 .mark { stroke: #fff; opacity: 0.35 }
 .walls { stroke: #f0e0c4; stroke-width: 7; stroke-linecap: round }
+.culprit .walls { stroke: var(--alarm) }
+.culprit .plate { stroke: var(--alarm); stroke-width: 4 }
 .gauge { fill: #9fe2ff; font-size: 21px; font-weight: 700; text-anchor: middle }
 .gauge tspan { fill: #c3cad8; font-size: 15px; font-weight: 400 }
 

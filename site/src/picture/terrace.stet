@@ -2,6 +2,7 @@
 import ../names { terrace_name }
 import ../rules/line { Line }
 import ./layout { Layout, bucket_height, car_width, cistern_middle, pipe_depth }
+import ./warning { WarningSign }
 
 pub view Ledge(layout: Layout, terrace: Size) {
   <g transform={layout.at(terrace, 0.0).translation()}>
@@ -39,10 +40,14 @@ fn last_berth(layout: Layout, lines: [Line], terrace: Size) -> F64 {
 }
 
 // `level` is in buckets, and has a fraction while water is running.
-pub view Cistern(layout: Layout, terrace: Size, capacity: Size, level: F64) {
+pub view Cistern(layout: Layout, terrace: Size, capacity: Size, level: F64, is_culprit: Bool) {
   live height = F64(capacity) * bucket_height
 
-  <g class="cistern" transform={layout.at(terrace, cistern_middle - 34.0).translation()}>
+  <g
+    class="cistern"
+    class.culprit={is_culprit}
+    transform={layout.at(terrace, cistern_middle - 34.0).translation()}
+  >
     <rect class="inside" y={-@height} width="68" height={@height}/>
     <rect class="water" y={-level * bucket_height} width="68" height={level * bucket_height}/>
     for mark in 1..capacity { <path class="mark" d="M0 {F64(mark) * -bucket_height}h68"/> }
@@ -53,5 +58,8 @@ pub view Cistern(layout: Layout, terrace: Size, capacity: Size, level: F64) {
         <text class="gauge" y="7">{level.to_fixed(0)}<tspan>"/{capacity}"</tspan></text>
       </g>
     </g>
+    if is_culprit {
+      <g class="warning-sign" transform="translate(-34 -24)"><WarningSign/></g>
+    }
   </g>
 }

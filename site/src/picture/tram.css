@@ -1,4 +1,4 @@
-.bed { fill: #553c3c; stroke: var(--track-edge, transparent); stroke-width: 4 }
+.bed { fill: #553c3c; stroke: var(--track-edge, transparent); stroke-width: var(--track-edge-width, 4) }
 .sleepers { stroke: #94705a; stroke-width: 32; stroke-dasharray: 4 7 }
 .rails { stroke: #cfc4bb; stroke-width: 2.2 }
 .platform { fill: var(--terrace) }

@@ -13,7 +13,7 @@ fn above(point: Point, height: F64) -> Point {
   Point { x: point.x + height * slope, y: point.y - height }
 }
 
-fn hub_of(layout: Layout, index: Size, line: Line) -> Point {
+pub fn hub_of(layout: Layout, index: Size, line: Line) -> Point {
   above(layout.at(line.top, layout.tracks[index]), wheel_height)
 }
 

@@ -6,6 +6,10 @@ import ./turns { is_saved_by_water }
 
 pub type Culprit = water(terrace: Size) | tanks(lines: List<Size>)
 
+pub fn blames_line(culprit: Culprit?, line: Size) -> Bool {
+  culprit is some(:tanks(lines)) and lines.has(line)
+}
+
 // The town has to be a dead end. It's none only if some rider has no line that goes their way.
 pub fn culprit_of(town: Town) -> Culprit? {
   stages = stages_of(town)

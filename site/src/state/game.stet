@@ -9,8 +9,9 @@ import ../coast/logbook { Score }
 import ../picture/motion { Motion }
 import ../rules/preview { Preview, preview_of }
 import ../rules/town { Move, Town }
+import ../search/culprit { Culprit, culprit_of }
 import ../search/plan { Plan, solve }
-import ./history { back_to_safety, undone }
+import ./history { back_to_safety, first_turns, undone }
 import ./reel
 import ./saves
 import ./sounds
@@ -48,7 +49,14 @@ pub live hint: Plan? = if @wants_hint { @best_plan } else { none }
 // The town as the picture last showed it at rest. What would spoil a ride follows this one.
 live shown_town: Town? = if reel.showing is some(motion) { motion.before } else { @town }
 pub live shown_home = @shown_town?.riders.count(rider => rider.is_home()) else 0
-pub live is_dead_end = @shown_town is some(shown) and solve(shown) is none
+
+// Pouring can always be reversed, so only a release calls for another search.
+live shown_releases = @shown_town?.releases else 0
+live judged: Town? = @puzzle?.start.after(first_turns(@moves, @shown_releases))
+pub live is_dead_end = @judged is some(judged) and solve(judged) is none
+
+// What's to blame for the dead end, once that's been worked out.
+pub var culprit: Culprit? = none
 
 // The score appears once the picture has shown the last rider home.
 pub live score: Score? = if reel.showing is none { final_score() } else { none }
@@ -112,6 +120,16 @@ task celebrate {
   run while @score is not none
 
   sounds.celebrate()
+}
+
+// This can take half a second, so it's kept away from the player's moves.
+task find_culprit {
+  restart on @judged
+
+  @culprit = none
+  if @is_dead_end and @judged is some(stuck) {
+    @culprit = await worker.run(() => culprit_of(stuck)) else culprit_of(stuck)
+  }
 }
 
 // A move that was refused during the ride mustn't hide the warning that follows it.

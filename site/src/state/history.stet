@@ -14,6 +14,17 @@ pub fn undone(moves: [Move]) -> List<Move> {
   moves[..release + 1]
 }
 
+// The moves as far as this many releases, without any pouring that follows.
+pub fn first_turns(moves: [Move], releases: Int) -> List<Move> {
+  var made = 0
+  for done, move in moves {
+    if made == releases { return moves[..done] }
+    if move is :release(_) { made += 1 }
+  }
+
+  moves
+}
+
 spec fn can_go_on(start: Town, moves: [Move]) -> Bool {
   start.played(moves) is some(town) and any rest: List<Move> { town.is_finished_by(rest) }
 }

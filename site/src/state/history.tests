@@ -8,6 +8,12 @@ test "undoing takes back a whole turn, or one that's only begun" {
   expect undone(first_turn + [:fill(lower), :release(lower)]) == first_turn
 }
 
+test "a game's first turns end with a release" {
+  moves = first_turn + [:fill(lower), :release(lower)]
+  expect first_turns(moves, 0) == [] and first_turns(moves, 1) == first_turn
+  expect first_turns(moves, 2) == moves and first_turns(moves + [:fill(upper)], 2) == moves
+}
+
 test "going back to safety undoes the mistake and all that came after it, and no more" {
   mistake: List<Move> = [:fill(lower), :release(lower)]
   town = hamlet([(0, 1)], water: 2)
