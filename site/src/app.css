@@ -11,11 +11,11 @@ header button:hover { background: #ffffff22 }
 .game { --preview-width: 0px; position: relative; display: grid; grid-template: "stage controls" minmax(0, 1fr) "guide controls" auto / minmax(0, 1fr) clamp(320px, 50%, 400px) }
 .game.previewing { --preview-width: clamp(190px, 18vw, 300px) }
 .stage { grid-area: stage; position: relative; min-height: 0; overflow: hidden }
-aside { --cell: 30px; --card-padding: 7px 8px; grid-area: controls; display: flex; flex-direction: column; gap: 6px; padding: 10px 12px; overflow-y: auto; background: var(--paper) }
+aside { --cell: 30px; --card-padding: 6px 4px; grid-area: controls; display: flex; flex-direction: column; gap: 6px; padding: 10px 12px; overflow-y: auto; background: var(--paper) }
 
 /* Six cards have to fit on a laptop's screen. */
-@media (orientation: landscape) and (max-height: 840px) {
-  aside.crowded { --cell: 26px; --card-padding: 6px }
+@media (orientation: landscape) and (max-height: 920px) {
+  aside.crowded { --cell: 26px; --card-padding: 3px 2px; gap: 4px; padding-block: 6px }
 }
 
 /* Where the picture's own queues can be read, the cards come first, and never move. */

@@ -268,3 +268,12 @@ test "the count of buckets takes in every line of a large town" {
   for letter in ["A", "B", "C", "D", "E", "F"] { tab.click("Line {letter}, bucket 1") }
   expect ledger(tab) == ["8", "6", "0"]
 }
+
+test "a card shows its cistern, and each car's free seats, of which a porter takes one" {
+  tab = open_town(42)
+  expect tab.texts(css("#card-4 .supplies span"))
+    == ["Gardens cistern: 5 of 5", "Free seats: 2 above, 3 below"]
+  for control in ["Line E, bucket 2", "Release line B"] { tab.click(control) }
+  expect tab.texts(css("#card-4 .supplies span"))
+    == ["Gardens cistern: 3 of 5", "Free seats: 0 above, 3 below"]
+}

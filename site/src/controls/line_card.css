@@ -2,7 +2,7 @@ fieldset {
   --livery: var(--stopping);
   display: grid;
   grid-template-columns: minmax(0, 1fr) 88px;
-  gap: 3px 6px;
+  gap: 2px 6px;
   min-width: 0;
   margin: 0;
   scroll-margin: 8px;
@@ -38,6 +38,9 @@ h3 .muted { font-weight: 400 }
 .release { grid-area: 2 / 2 / 4; display: grid; place-content: center; gap: 0; height: auto; padding: 0; color: var(--muted-foreground); font-weight: 700 }
 .release small { color: inherit; font-size: 12px; font-weight: 400 }
 .release.ready { border-color: #c98f1f; background: var(--brass); color: var(--ink) }
+
+.supplies { grid-column: 1 / -1; display: flex; flex-wrap: wrap; justify-content: space-between; gap: 0 8px; margin: 0; color: var(--muted-foreground); font-size: 12px; line-height: 14px }
+.supplies b { color: var(--foreground) }
 
 fieldset > :global(.warning-badge) { grid-area: 3 / 1; place-self: center end }
 fieldset.culprit { border-color: var(--alarm); box-shadow: 0 0 0 2px var(--alarm) }

@@ -1,7 +1,8 @@
 // A line's controls. Each unit of weight is one cell wide, so the longer row is the heavier car.
 import icons { Icon }
-import ../names { line_letter }
+import ../names { line_letter, terrace_name }
 import ../picture/warning { WarningBadge }
+import ../rules/riders { head_count }
 import ../rules/town { Town }
 import ../search/culprit { blames_line }
 import ../state/game
@@ -72,7 +73,21 @@ pub view LineCard(town: Town, index: Size) {
         if game.is_just_released(index) { "rolling…" } else { {forecast(town, index)} }
       </small>
     </button>
+    <Supplies town={town} index={index}/>
   </fieldset>
+}
+
+// These are in words, since a cell in the rows above would read as weight.
+view Supplies(town: Town, index: Size) {
+  line = town.lines[index]
+  cistern = town.cisterns[line.top]
+  above = line.seats - head_count(town.riders, index, line.top)
+  below = line.seats - head_count(town.riders, index, line.bottom)
+
+  <p class="supplies">
+    <span>"{terrace_name(line.top)} cistern: "<b>"{cistern.water} of {cistern.capacity}"</b></span>
+    <span>"Free seats: "<b>{above}</b>" above, "<b>{below}</b>" below"</span>
+  </p>
 }
 
 view Passengers(town: Town, index: Size, terrace: Size) {
