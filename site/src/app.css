@@ -31,12 +31,22 @@ dl { display: flex; gap: 14px; margin: 0; text-align: center }
 dl div { display: block }
 .over { color: var(--over-par) }
 
-/* On a narrow screen the controls scroll under the picture. If it's short too, the page scrolls. */
+/* A single card comes first too, so that it stays under the finger as queues come and go. */
+@media (max-width: 900px) {
+  aside { --card-padding: 4px 2px; gap: 4px; padding: 4px 8px }
+  aside > :global(.queue) { order: 1 }
+  aside > :global(:is([aria-label="Water"], ul)) { order: 2 }
+  hgroup p, dt { font-size: 11px; line-height: 12px }
+  h2, dd { font-size: 17px; line-height: 19px }
+}
+
+/* On a narrow screen the controls scroll under the picture, which leaves them enough room to play
+   without that. If it's short too, the page scrolls. */
 @media (max-width: 900px) and (orientation: portrait), (max-width: 559px) {
   .app { min-height: 480px }
-  header { padding-left: 12px }
+  header { height: 36px; padding-left: 12px }
   h1 { font-size: 18px }
-  .game { grid-template: "stage" clamp(200px, 42dvh, 90vw) "guide" auto "controls" minmax(0, 1fr) / minmax(0, 1fr) }
+  .game { grid-template: "stage" clamp(200px, min(42dvh, 100dvh - 464px), 90vw) "guide" auto "controls" minmax(0, 1fr) / minmax(0, 1fr) }
 }
 
 /* The labels are still there for a screen reader. */

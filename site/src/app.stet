@@ -10,8 +10,7 @@ import ./controls/guide { Guide }
 import ./controls/help { Basics, Help }
 import ./controls/keys
 import ./controls/ledger { Ledger }
-import ./controls/line_card { LineCard }
-import ./controls/preview_panel { PreviewPanel }
+import ./controls/lines { Lines }
 import ./controls/queue { Queue }
 import ./controls/words { describe_terrace }
 import ./picture/scene { Scene }
@@ -80,8 +79,7 @@ view Game(puzzle: Puzzle, town: Town) {
         <Finish number={puzzle.number} score={score}/>
       } else {
         for terrace in reverse 0..town.cisterns.size { <Queue town={town} terrace={terrace}/> }
-        for index in 0..town.lines.size { <LineCard town={town} index={index}/> }
-        <PreviewPanel town={town}/>
+        <Lines town={town}/>
         if stretch_of(puzzle.number) == :coves { <Basics/> }
       }
     </aside>

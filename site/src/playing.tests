@@ -12,8 +12,14 @@ pub fn open_town(number: Int, browser: Str = "tab") -> BrowserTab {
   tab
 }
 
+// Brings up a line's card, if the window shows only one.
+pub fn choose_line(tab: BrowserTab, letter: Str) {
+  if tab.count(css(".chooser")) > 0 { tab.click(css("[role=tab]", showing: letter)) }
+}
+
 // Fills a line's empty car, releases it, and lets the ride play out.
 pub fn send(tab: BrowserTab, letter: Str, buckets: Int) {
+  choose_line(tab, letter)
   if buckets > 0 { tab.click("Line {letter}, bucket {buckets}") }
   tab.click("Release line {letter}")
   wait(4s)

@@ -1,6 +1,6 @@
 // Seeing who boards next.
 import test_tabs { BrowserTab, css }
-import ./playing { open_town, send }
+import ./playing { choose_line, open_town, send }
 
 with test_tabs
 
@@ -18,6 +18,7 @@ test "a queue is among the controls, front first and as large as on the cards, u
   expect tab.texts(css(".queue h3")) == ["1 Quay queue"]
   expect queue(tab, "Quay") == ["a porter for the Summit", "a rider for the Summit"]
 
+  choose_line(tab, "F")
   waiting = tab.bounding_boxes(css(".queue .passenger"))
   seated = tab.bounding_boxes(css("#card-5 .passenger"))[0]
   expect tab.bounding_box(css(".queue .front", text: "Front")).x < waiting[0].x < waiting[1].x

@@ -8,9 +8,9 @@ button.urgent, button.urgent:hover:enabled { background: var(--brass); color: va
 
 /* The text keeps room for three lines, so that the buttons under it don't move. */
 @media (max-width: 900px) {
-  footer { flex-direction: column; align-items: stretch; padding: 0 12px 8px }
-  p { flex: none; min-height: 3lh; align-content: center; font-size: 14px; line-height: 1.25 }
-  button { flex: 1; min-width: max-content; min-height: 36px; padding: 0 4px }
+  footer { flex-direction: column; align-items: stretch; gap: 2px; padding: 0 8px 6px }
+  p { flex: none; min-height: 3lh; align-content: center; font-size: 14px; line-height: 16px }
+  button { flex: 1; min-width: max-content; min-height: 32px; padding: 0 4px }
 }
 
 /* Beside the cards on a small phone, there's only room for the words. */

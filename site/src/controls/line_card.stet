@@ -16,7 +16,7 @@ pub view LineCard(town: Town, index: Size) {
   live is_ready = town.refusal(:release(index)) is none
   live cells = max(town.upper_weight(index) - @line.water + @line.tank, town.lower_weight(index))
   live is_culprit = blames_line(game.culprit, index)
-  live is_hinted = game.hint?.moves.first()?.line() == index
+  live is_hinted = game.hinted_line == index
 
   task come_into_view {
     run while @is_hinted

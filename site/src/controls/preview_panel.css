@@ -1,5 +1,5 @@
 #preview { display: contents }
-.preview { flex: none; margin: 0; padding: 4px 10px 6px; overflow-y: auto; border: 2px dashed var(--ghost); border-radius: 12px; background: var(--card); font-size: 13px; line-height: 1.3 }
+.preview { margin: 0; padding: 4px 10px 6px; overflow-y: auto; border: 2px dashed var(--ghost); border-radius: 12px; background: var(--card); font-size: 13px; line-height: 1.3 }
 h3 { display: flex; align-items: center; gap: 6px; margin: 0; font: 700 1em/1.4 var(--font-sans) }
 p, li { margin: 0 }
 ul { margin: 3px 0 0; padding: 3px 0 0; border-top: 1px solid var(--border); list-style: none }
@@ -10,4 +10,13 @@ strong { color: var(--over-par) }
   .preview { position: absolute; top: 68px; left: 8px; width: calc(var(--preview-width) - 8px); max-height: calc(100% - 156px); padding: 10px 12px; box-shadow: 0 2px 8px #0004; font-size: 14px }
   p, li { margin-top: 6px }
   ul { margin-top: 8px }
+}
+
+/* Under a card there are only a few lines to spare, so the sentences run on. */
+@media (max-width: 900px) {
+  .preview { padding-block: 2px; line-height: 1.25 }
+  h3 { float: left; margin-right: 8px; line-height: inherit }
+  ul { margin-top: 1px; padding-top: 1px }
+  li { display: inline; margin-right: 0.3em }
+  li::after { content: " " }
 }

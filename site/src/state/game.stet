@@ -29,6 +29,9 @@ pub var refused: Move? = none
 // A hint lasts until the next release.
 var wants_hint = false
 
+// The line whose card shows, where there's room for only one.
+pub var chosen: Size = 0
+
 // The line whose preview is open.
 pub var previewed: Size? = none
 
@@ -45,6 +48,7 @@ pub live preview: Preview? = if @town is some(town) and @previewed is some(line)
 
 live best_plan: Plan? = if @town is some(town) { solve(town) } else { none }
 pub live hint: Plan? = if @wants_hint { @best_plan } else { none }
+pub live hinted_line: Size? = @hint?.moves.first()?.line()
 
 // The town as the picture last showed it at rest. What would spoil a ride follows this one.
 live shown_town: Town? = if reel.showing is some(motion) { motion.before } else { @town }
@@ -76,6 +80,7 @@ task open_town {
   }
 
   @puzzle = none
+  @chosen = 0
   saves.note_visit(number)
   made = await worker.run(() => generate(number)) else generate(number)
   @puzzle = made
@@ -139,6 +144,16 @@ task make_way_for_warning {
   @refused = none
 }
 
+task follow_hint {
+  restart on @hinted_line
+
+  bring_up_hint()
+}
+
+fn bring_up_hint() { choose(@hinted_line else return) }
+
+pub fn choose(line: Size) { @chosen = line }
+
 // A double click mustn't spend two releases. After any other move, a second one is meant.
 pub fn is_just_released(line: Size) -> Bool {
   @moves.last() == Move.release(line) and reel.is_rolling(line)
@@ -149,6 +164,7 @@ pub fn play(move: Move) -> ignorable Bool {
   before = @town else return false
   if before.is_everyone_home() { return false }
   if move is :release(line) and is_just_released(line) { return false }
+  choose(move.line())
   after = before.after([move]) else {
     @refused = move
     sounds.refuse()
@@ -182,10 +198,12 @@ pub fn set_tank(line: Size, buckets: Int) {
 pub fn ask_for_hint() {
   @wants_hint = true
   @refused = none
+  bring_up_hint()
 }
 
 pub fn toggle_preview(line: Size) {
   if (@town else return).is_everyone_home() { return }
+  choose(line)
   @previewed = if @previewed == line { none } else { line }
 }
 

@@ -1,0 +1,104 @@
+// Playing at 390 by 700, where one card shows at a time.
+import test_tabs { BrowserTab, css, open_blank_tab, wait }
+import ./playing { choose_line, choose_town, guide, preview, send, tally }
+
+with test_tabs
+
+fn open_on_phone(number: Int) -> BrowserTab {
+  tab = open_blank_tab()
+  tab.add_touch_screen()
+  tab.resize(390, 700)
+  tab.store(:local, "water-trams-muted", "true")
+  tab.visit("/?town={number}")
+  tab.set_frame_rate(2)
+  wait(100ms)
+  tab
+}
+
+// A click scrolls to its target if it has to, which would take the tally out of view.
+fn part_out_of_view(tab: BrowserTab) -> Text? {
+  controls = tab.bounding_box(css("aside"))
+  if tab.bounding_box(css(".tally")).y < controls.y { return ".tally" }
+  for part in ["header", ".stage", "#guide", ".chooser", "fieldset", ".preview", ".queue"] {
+    if tab.count(css(part)) == 0 { continue }
+    box = tab.bounding_boxes(css(part))[0]
+    if box.y < 0.0 or box.y + box.height > 700.0 { return part }
+    if part != ".stage" and tab.overflows_horizontally(css(part)) { return part }
+  }
+
+  none
+}
+
+fn card(tab: BrowserTab) -> Text { tab.texts(css("fieldset .letter")).join("") }
+
+test "two lines are previewed and played without scrolling, and the card stays where it is" {
+  set_time_limit(120s)
+  tab = open_on_phone(42)
+  choose_line(tab, "F")
+  expect tab.texts(css(".supplies span"))
+    == ["Market cistern: 4 of 5", "Free seats: 2 above, 0 below"]
+  place = tab.bounding_box(css("fieldset"))
+  for letter in ["F", "D"] {
+    choose_line(tab, letter)
+    for control in ["Preview line {letter}", "Line {letter}, bucket 3", "Release line {letter}"] {
+      tab.tap(control)
+      expect part_out_of_view(tab) is none and tab.bounding_box(css("fieldset")) == place
+      expect preview(tab).is_empty() == control.starts_with("Release")
+    }
+  }
+
+  expect tally(tab)[1] == "2"
+}
+
+test "each line's card and preview fit with the picture, a hint and the first queue" {
+  set_time_limit(120s)
+  tab = open_on_phone(each(42, 220))
+  tab.tap("Hint")
+  for letter in ["A", "B", "C", "D", "E", "F"] {
+    choose_line(tab, letter)
+    tab.tap("Preview line {letter}")
+    expect card(tab) == letter and part_out_of_view(tab) is none
+    expect guide(tab).contains("You can finish") and tab.count(css(".queue")) > 0
+  }
+}
+
+test "a hint brings up its line, each time that it's asked for, and when it moves on" {
+  set_time_limit(120s)
+  tab = open_on_phone(3)
+  send(tab, "A", 2)
+  tab.tap("Line A, bucket 1")
+  for _ in 0..2 {
+    choose_line(tab, "A")
+    expect card(tab) == "A"
+    tab.tap("Hint")
+    expect card(tab) == "B" and guide(tab).starts_with("Park 1 bucket in line B")
+  }
+
+  tab.tap("Line B, bucket 1")
+  expect card(tab) == "A" and guide(tab).starts_with("Release line A.")
+}
+
+test "the keys and the picture bring up their line, and a preview outlasts choosing another" {
+  set_time_limit(120s)
+  tab = open_on_phone(4)
+  for key in ["v", "b"] { tab.press(key) }
+  expect card(tab) == "B"
+  choose_line(tab, "A")
+  expect card(tab) == "A" and tab.is_visible("Preview of line B")
+  tab.click(css("#line-2 .car.upper"))
+  expect card(tab) == "C"
+
+  // Town 1 has no line C.
+  choose_town(tab, 1)
+  expect card(tab) == "A"
+  tab.resize(1280, 800)
+  expect card(tab) == "AB"
+}
+
+test "a culprit's tab is marked, since its card may be hidden" {
+  set_time_limit(120s)
+  tab = open_on_phone(305)
+  send(tab, "E", 1)
+  expect tab.texts(css("[role=tab]:has(.warning-badge)")) == ["B", "E"]
+  expect part_out_of_view(tab) is none
+}
