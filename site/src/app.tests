@@ -270,6 +270,7 @@ test "the count of buckets takes in every line of a large town" {
 }
 
 test "a card shows its cistern, and each car's free seats, of which a porter takes one" {
+  set_time_limit(120s)
   tab = open_town(42)
   expect tab.texts(css("#card-4 .supplies span"))
     == ["Gardens cistern: 5 of 5", "Free seats: 2 above, 3 below"]

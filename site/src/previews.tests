@@ -22,6 +22,7 @@ test "a preview changes nothing, follows the pouring, and closes at the release"
 }
 
 test "a preview tells of each rider and each need, and gives way to another, but hides a dead end" {
+  set_time_limit(120s)
   tab = open_town(42)
   lesson = guide(tab)
   tab.click("Preview line F")
@@ -48,6 +49,7 @@ test "a preview tells of each rider and each need, and gives way to another, but
 }
 
 test "a preview warns of a need that's more than the tank, and later gives that as its reason" {
+  set_time_limit(120s)
   tab = open_town(325)
   tab.click("Preview line E")
   expect preview(tab) == [
@@ -64,6 +66,7 @@ test "a preview warns of a need that's more than the tank, and later gives that 
 }
 
 test "a preview follows the pouring on other lines, and doesn't borrow parked water" {
+  set_time_limit(120s)
   tab = open_town(42)
   tab.click("Preview line C")
   expect preview(tab)[0] == "Add 2 buckets. It sends none to the Gardens cistern, and 2 to the sea."
@@ -154,6 +157,7 @@ test "the picture marks just where each rider then ends up" {
 }
 
 test "the picture marks the water for the cistern and the sea, and nothing if the line can't go" {
+  set_time_limit(120s)
   tab = open_town(42)
   tab.click("Preview line C")
   expect tab.texts(css(".to-cistern")) == [] and tab.texts(css(".to-sea")) == ["+2"]

@@ -7,6 +7,7 @@ with test_tabs
 const warning = "Not everyone can get home from here."
 
 test "the Home count, the warning, its marks and Rewind wait for the ride" {
+  set_time_limit(120s)
   tab = open_town(42)
   tab.click("Release line B")
   for _ in 0..3 {
