@@ -202,6 +202,11 @@ pub fn Town.after_one(self, move: Move) -> Town? {
   if town.make(move) { town } else { none }
 }
 
+// So pouring never leads into a dead end, or out of one.
+pub proof fn pouring_can_be_reversed(before: Town, line: Size, after: Town) {
+  claim (before.after_one(:fill(line)) == after) == (after.after_one(:drain(line)) == before)
+}
+
 // Each move is made once, on the town that those before it have left.
 pub spec fn Town.played(self, moves: [Move]) -> Town? {
   last = moves.last() else return self
