@@ -85,6 +85,8 @@ test "the keys and the picture bring up their line, and a preview outlasts choos
   expect card(tab) == "B"
   choose_line(tab, "A")
   expect card(tab) == "A" and tab.is_visible("Preview of line B")
+  tab.press("b")
+  expect card(tab) == "B"
   tab.click(css("#line-2 .car.upper"))
   expect card(tab) == "C"
 

@@ -172,3 +172,18 @@ test "the picture marks the water for the cistern and the sea, and nothing if th
   tab.click("Line D, bucket 3")
   expect tab.count(css(".ghosts")) == 0
 }
+
+test "in a window of any shape, a preview covers neither a long hint nor the town" {
+  set_time_limit(120s)
+  tab = open_town(3)
+  tab.set_frame_rate(2)
+  send(tab, "A", 2)
+  for control in ["Line A, bucket 1", "Hint", "Preview line A"] { tab.click(control) }
+  for (width, height) in [(320, 568), (568, 320), (901, 320), (1280, 800)] {
+    tab.resize(width, height)
+    box = tab.bounding_box(css(".preview"))
+    others = tab.bounding_boxes(css("#guide, .cistern, fieldset"))
+    expect (width, others.count(other => other.overlaps(box))) == (width, 0)
+    expect not tab.overflows_horizontally(css(".preview"))
+  }
+}
