@@ -15,13 +15,13 @@ Press the buckets on a line's card to fill its upper car, and then **Release**. 
 
 One preview shows at a time, and follows this tab's pouring. It closes on a second press, Escape, any release, Undo, Start over, Rewind, leaving the town, or another tab changing the game. A refused move leaves it open. It isn't a move, and isn't saved.
 
-The page tells you when a town can't be finished any more, and **Rewind** goes back to where it still could. It names a culprit, and marks it with a warning sign. If endless water would get everyone home, that's the lowest terrace such that endless water there and below would do. Otherwise it's the fewest lines that would need endless tanks as well, and on a tie, the first such set alphabetically.
+The page tells you when a town can't be finished any more, and **Rewind** goes back to where it still could. It names a culprit, and marks it with a warning sign. If endless water would get everyone home, that's the lowest terrace such that endless water there and below would do. Otherwise it's the fewest lines that would need endless tanks as well, and on a tie, the first such set alphabetically. That's worked out beside the game, so it can come up to half a second after the warning.
 
-In a window up to 900 pixels wide, one card shows at a time, under a row of tabs. A hint brings up its line, and so does playing or previewing a line by the keys or the picture. Choosing another tab leaves a preview open.
+In a window up to 900 pixels wide, one card shows at a time, under a row of tabs, with the preview and then the queues below it. A hint brings up its line, and so does playing or previewing a line by the keys or the picture. Choosing another tab leaves a preview open.
 
 Undo also takes back **Start over**, and the whole game returns, with any water poured since the last release. That works in the tab where it was pressed, until a move is made in that town in any tab, or the player leaves the town or reloads. A hint or a refused move doesn't end it, and a finished game isn't brought back. A tab only knows of another's moves by what's saved, so it misses one that couldn't be saved, or that left no trace while the browser had it frozen.
 
-The Home count, "Everyone is home.", the dead-end warning, its marks and Rewind wait until the picture has shown the release. Moves needn't wait, and the cards, queues, previews and hints follow the latest one. But releasing a line again while it's rolling, with no move between, is taken for a double click and ignored. A double click or tap on Rewind only rewinds.
+The Home count, "Everyone is home.", the dead-end warning, its marks and Rewind wait until the picture has shown the release. Moves needn't wait, and the cards, queues, previews and hints follow the latest one, so there's no hint during a ride into a dead end. But releasing a line again while it's rolling, with no move between, is taken for a double click and ignored. A double click or tap on Rewind only rewinds.
 
 There are 999 towns. Each is generated from its number, so an address such as `?town=42` is the same puzzle for everyone. The first 18 bring in the ideas one at a time, and there's a town of the day. Par earns three stars, one over earns two, and any other finish one.
 
@@ -50,6 +50,7 @@ These hold for any town and any moves, in every call that returns. They're about
 **The rules.** The claims are in site/src/rules, whose Town no other file can change.
 - The three rules above. A pair that's released with the heavier car on top always does move.
 - Filling or pouring back moves one bucket, between that line's upper car and the cistern beside it. It's allowed exactly when there's a bucket to take and room for it.
+- Any pouring can be reversed, so the page looks for a dead end only after a release.
 - A car that comes down empties into its landing's cistern, and the sea gets only what doesn't fit.
 - Water never comes back up: the amount at or above any terrace never grows, and nothing returns from the sea.
 - A move leaves the water in every other car and cistern alone. It never changes a line's ends, seats or tank, a cistern's capacity, or a rider's weight or home.
@@ -58,6 +59,12 @@ These hold for any town and any moves, in every call that returns. They're about
 - A terrace's queue has exactly those who are waiting there, in that order.
 - A release counts as one, pouring doesn't count, and a refused move changes nothing.
 - A new town has the lines, water and riders that it was given. A game is its moves, each made once and in order, and is refused if any of them is.
+
+**A preview.** The claims are in site/src/rules/preview.stet. Its sentences, its warning and its marks are only tested.
+- A line's need is the fewest buckets that make its upper car the heavier, and a preview adds just those that are missing.
+- It gives a reason exactly when the tank can't hold the need, or else the cistern lacks what's missing, and the figures are right.
+- Adding its buckets and releasing leads to just the town that it describes. The landing's cistern and the sea gain what it says.
+- It lists exactly the riders who'd travel or board, each where they'd end up, and exactly the lines whose need would change, with both needs.
 
 **The search.** The claims are on `solve` and `generate`.
 - No moves get everyone home in fewer releases than the par, or than the plan behind a hint.
@@ -72,30 +79,35 @@ These hold for any town and any moves, in every call that returns. They're about
 ## What's checked on every call
 **That the par can be made,** and so can a hint's count. Each plan that the search finds is played through the rules before it's used, and the search panics if they disagree. Rewind uses the same check to know that it has gone back far enough. That the check never fails is only tested.
 
+**That the rules allow a preview's moves.** It plays them on a copy of the town, and panics if one is refused.
+
 ## What's only tested
 - **That every town opens, and each number keeps its town.** test/every_town.stet generates all 999, and compares each with its par and fingerprint in test/towns.txt. That runs as native code. slow/every_town_as_js.sh does the same as JavaScript, which is what players get, so run it after a change of the generator, the search or the toolchain.
 - **That the search ends, and finds plans that work.** It's compared with trying every move on 500 random towns, of which 100 have five terraces, two expresses and two porters. It's also compared on towns 1 to 14 and 17, and late in a game of five Far Coast towns.
-- The reason that's given for a refusal or a dead end, the words of a hint, the stars and the town of the day.
+- **The culprit of a dead end.** It's compared with trying every move, a bucket at a time, on the dead ends among 400 random towns of five terraces and six lines.
+- When a preview opens and closes, that it leaves the game and what's saved alone, and what waits for the picture.
+- The reason that's given for a refusal, the words of a hint, the stars and the town of the day.
 - Keeping scores and games in the browser, including from two tabs, after a failed save, from a damaged one and from the first version. A browser has no lock on this storage, so if two tabs save within a few milliseconds, one save may be lost.
 - That Start over and then Undo leaves an unfinished game as it was.
 - That the page makes each move that the rules allow, however fast they come.
-- That it fits windows from 320 by 256 pixels up.
+- That it fits windows from 320 by 256 pixels up, and can be played at 390 by 700 without scrolling.
 - All else that the page shows and does.
 
 ## The code
 | In site/src | |
 |-|-|
-| rules/ | Lines, riders and the town, with their claims |
-| search/ | The search behind the par, the hints and the dead ends. pooled.stet and proofs/ are only for its proof |
+| rules/ | Lines, riders, the town and previews, with their claims |
+| search/ | The search behind the par, the hints and the dead ends, and for their culprits. pooled.stet and proofs/ are only for its proof |
 | coast/ | The generator, the towns' names, the scores and their rescue |
 | state/ | The game in this tab, what the browser has saved, the queue of animations, and the sounds |
 | picture/ | The SVG, and the plain functions that place things in it |
-| controls/ | The cards, queues, dialogs, keys and sentences |
+| controls/ | The cards, previews, queues, dialogs, keys and sentences |
 
 Saved scores and links name a town by its number, so any change to the generator changes what they mean. So can a change to the rules, since the generator plays by them.
 
-The page uses Stet's look, icons, dialog and shortcuts. These parts were left:
+The page uses Stet's look, icons, dialog, tabs and shortcuts. These parts were left:
 - **extra/undo** keeps copies of a value. A game here is its list of moves, which is also what's saved, so Undo just shortens the list, and still works after a reload.
 - **extra/zoomable** zooms on a double click, and pressing a car twice has to add two buckets.
 - **toasts** and **tooltips** go away by themselves. Hints and refusals need to stay while the player thinks, so they have a strip under the picture. A toast that stays is drawn over dialogs, where on a phone it would hide part of the chart, so the notice of damage is the look's alert.
-- **extra/data_table** and **tabs** weren't needed for the chart of towns, which is a short grid of links with nothing to sort.
+- **floating** puts a box over the page, beside its button. A preview stays open while the player pours on any line, so it mustn't cover a card or the town.
+- **extra/data_table** wasn't needed for the chart of towns, which is a short grid of links with nothing to sort.
