@@ -73,7 +73,10 @@ type Step = pour(Str) | turn(Str) | tool(Str) | reload
 fn take_step(tab: BrowserTab, step: Step) {
   match step {
     :pour(letter) => tab.click("Line {letter}, bucket 1")
-    :turn(letter) => send(tab, letter, 3)
+    :turn(letter) => {
+      send(tab, letter, 3)
+      wait(4s)  // The Home count waits for the ride, which is longer at one frame a second.
+    }
     :tool(name) => if tab.is_visible(name) and tab.is_enabled(name) { tab.click(name) }
     :reload => tab.reload()
   }
