@@ -9,15 +9,21 @@ It's a web page of HTML and SVG, written in Stet. Stet's pages are experimental,
     stet prove
 
 ## Playing
-Press the buckets on a line's card to fill its upper car, and then **Release**. Or press the car and its wheel in the picture. **How to play** lists the keys. Pouring is free, and so are **Undo**, **Hint** and **Preview**. A card also shows each car's free seats, and the level of the cistern that fills it.
+Press the buckets on a line's card to fill its upper car, and then **Release**. Or press the car and its wheel in the picture. **How to play** lists the keys. Pouring is free, and so are **Undo**, **Call back**, **Hint** and **Preview**. A card also shows each car's free seats, and the level of the cistern that fills it.
 
-**Preview** shows what releasing a line would do, after adding the fewest buckets from its cistern that would move it. It never pours back, or borrows parked water. It says where the water would go, where each rider who'd travel or board would end up, and which lines' needs would change. A need is the fewest buckets in all that would move a line. The picture marks those riders and buckets with dashed outlines and pins. If the line can't be moved that way, it says only that the tank is too small, or else that the cistern is short. It never tells whether a release leads to a dead end, or keeps par.
+**Call back** takes back the latest release, and keeps the pouring. That line's upper car holds the water that it set off with, and anything poured into the line since goes back to its cistern. The landing's cistern and the sea lose what the release gave them, and every other car keeps the water that it holds now. The cars and riders are where they were, and there's one release fewer. It works whenever the game has a release, even during a ride, in a dead end or after a finish, whose score stays. It ends a hint. Undo then takes back all the pouring since the release before.
 
-One preview shows at a time, and follows this tab's pouring. It closes on a second press, Escape, any release, Undo, Start over, Rewind, leaving the town, or another tab changing the game. A refused move leaves it open. It isn't a move, and isn't saved.
+The ticket for Call back left two cases open, in which no town could meet all of that. Every bucket still has to be somewhere, and a cistern can't hold less than nothing or more than its capacity. So in just these cases, another car's water changes, by as little as will do:
+- **The release's water has been poured on, into a car at the landing.** Cars filled there since give back what the cistern lacks, the later letter first. In town 1, release A with three buckets, add one to B and call back: A holds 3, and B and the Market have none.
+- **The line's own cistern has no room,** because the car beside it has poured back since. That car gets back what doesn't fit, so none is lost to the sea.
+
+**Preview** shows what releasing a line would do, after adding the fewest buckets from its cistern that would move it. It never pours back, or borrows parked water. It says where the water would go, where each rider who'd travel or board would end up, and which lines' needs would change. A need is the fewest buckets in all that would move a line. The picture marks those riders and buckets with dashed outlines and pins, and no mark for water covers a rider. If the line can't be moved that way, it says only that the tank is too small, or else that the cistern is short. It never tells whether a release leads to a dead end, or keeps par.
+
+One preview shows at a time, and follows this tab's pouring. It closes on a second press, Escape, any release, Undo, Call back, Start over, Rewind, leaving the town, or another tab changing the game. A refused move leaves it open. It isn't a move, and isn't saved.
 
 The page tells you when a town can't be finished any more, and **Rewind** goes back to where it still could. It names a culprit, and marks it with a warning sign. If endless water would get everyone home, that's the lowest terrace such that endless water there and below would do. Otherwise it's the fewest lines that would need endless tanks as well, and on a tie, the first such set alphabetically. That's worked out beside the game, so it can come up to half a second after the warning.
 
-In a window up to 900 pixels wide, one card shows at a time, under a row of tabs, with the preview and then the queues below it. A hint brings up its line, and so does playing or previewing a line by the keys or the picture. Choosing another tab leaves a preview open.
+In a window up to 900 pixels wide, one card shows at a time, under a row of tabs, with the preview and then the queues below it. A hint brings up its line, and so does calling a line back, or playing or previewing it by the keys or the picture. Choosing another tab leaves a preview open.
 
 Undo also takes back **Start over**, and the whole game returns, with any water poured since the last release. That works in the tab where it was pressed, until a move is made in that town in any tab, or the player leaves the town or reloads. A hint or a refused move doesn't end it, and a finished game isn't brought back. A tab only knows of another's moves by what's saved, so it misses one that couldn't be saved, or that left no trace while the browser had it frozen.
 
