@@ -98,6 +98,7 @@ fn layout_fault(tab: BrowserTab) -> Text? {
     if box.width < 200.0 or box.height < 100.0 { return "{part} is too small to use" }
   }
 
+  if tab.bounding_box(css("#guide")).width < 200.0 { return "the guide's words are squeezed" }
   none
 }
 

@@ -19,7 +19,9 @@ fn open_on_phone(number: Int) -> BrowserTab {
 fn part_out_of_view(tab: BrowserTab) -> Text? {
   controls = tab.bounding_box(css("aside"))
   if tab.bounding_box(css(".tally")).y < controls.y { return ".tally" }
-  for part in ["header", ".stage", "#guide", ".chooser", "fieldset", ".preview", ".queue"] {
+  for part in [
+    "header", ".stage", "#guide", ".tools", ".chooser", "fieldset", ".preview", ".queue",
+  ] {
     if tab.count(css(part)) == 0 { continue }
     box = tab.bounding_boxes(css(part))[0]
     if box.y < 0.0 or box.y + box.height > 700.0 { return part }
@@ -48,6 +50,19 @@ test "two lines are previewed and played without scrolling, and the card stays w
   }
 
   expect tally(tab)[1] == "2"
+}
+
+test "a release is called back without scrolling, and that brings up its line" {
+  set_time_limit(120s)
+  tab = open_on_phone(42)
+  send(tab, "F", 3)
+  choose_line(tab, "A")
+  for control in ["Call back", "Preview line F"] {
+    tab.tap(control)
+    expect card(tab) == "F" and part_out_of_view(tab) is none
+  }
+
+  expect tally(tab)[1] == "0" and preview(tab)[0] == "Add no buckets. It sends 3 to the sea."
 }
 
 test "each line's card and preview fit with the picture, a hint and the first queue" {
@@ -103,4 +118,15 @@ test "a culprit's tab is marked, since its card may be hidden" {
   send(tab, "E", 1)
   expect tab.texts(css("[role=tab]:has(.warning-badge)")) == ["B", "E"]
   expect part_out_of_view(tab) is none
+}
+
+test "the four tools fit a touch screen of any size, with Rewind among them" {
+  set_time_limit(120s)
+  tab = open_on_phone(1)
+  for buckets in [3, 2] { send(tab, "A", buckets) }
+  expect tab.is_visible("Rewind")
+  for (width, height) in [(320, 568), (375, 667), (430, 932), (560, 320), (840, 390), (1024, 768)] {
+    tab.resize(width, height)
+    expect (width, tab.overflows_horizontally(css(".tools, .tools button"))) == (width, false)
+  }
 }

@@ -88,7 +88,7 @@ test "a game goes the same in one tab as it does spread over several" {
   set_time_limit(120s)
   steps: List<Step> = [
     :pour("A"), :pour("B"), :turn("A"), :turn("A"), :turn("B"), :turn("C"),
-    :tool("Undo"), :tool("Start over"), :tool("Rewind"), :reload,
+    :tool("Undo"), :tool("Call back"), :tool("Start over"), :tool("Rewind"), :reload,
   ]
 
   var rng = random.new(each(0..8)), eraser = 0

@@ -25,6 +25,9 @@ pub view Guide(town: Town, number: Int) {
       <button disabled={not game.can_undo} on.click={game.undo()}>
         <Icon name={icons.undo_2}/>"Undo"
       </button>
+      <button disabled={not game.can_call_back} on.click={game.call_back()}>
+        <Icon name={icons.arrow_up_from_line}/>"Call back"
+      </button>
       <button disabled={game.moves.is_empty()} on.click={game.start_over()}>
         <Icon name={icons.rotate_ccw}/>"Start over"
       </button>

@@ -14,6 +14,10 @@ pub view Help(on.close) {
     <p>"Get everyone home in as few releases as you can. Par is the fewest there can be."</p>
     <Basics/>
     <p>
+      <b>"Call back takes back the latest release, and keeps your pouring. "</b>
+      "That line's upper car returns with the water that it set off with, so you can change a bucket and try again. Other cars keep what they hold now, unless a cistern would be left short or overfull. Undo takes back the pouring too. Both are free."
+    </p>
+    <p>
       "Use each line's card, or the picture: press an upper car to add a bucket, and its wheel to release the brake. Filling and pouring back cost nothing. These keys work with any line's letter."
     </p>
     <shortcuts.Sheet commands={commands_for(1)}/>

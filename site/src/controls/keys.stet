@@ -4,7 +4,7 @@ import ../names { line_letter }
 import ../rules/town { Move }
 import ../state/game
 
-pub type Order = play(Move) | preview(Size) | close_preview | undo | hint
+pub type Order = play(Move) | preview(Size) | close_preview | undo | call_back | hint
 
 pub fn commands_for(lines: Size) -> List<Command<Order>> {
   var commands = List<Command<Order>>()
@@ -20,6 +20,7 @@ pub fn commands_for(lines: Size) -> List<Command<Order>> {
   commands + [
     command(:close_preview, "Close the preview", "escape"),
     command(:undo, "Undo", "u"),
+    command(:call_back, "Call back", "r"),
     command(:hint, "Hint", "h"),
   ]
 }
@@ -34,6 +35,7 @@ pub fn obey(order: Order) {
     :preview(line) => game.toggle_preview(line)
     :close_preview => game.close_preview()
     :undo => game.undo()
+    :call_back => game.call_back()
     :hint => game.ask_for_hint()
   }
 }

@@ -11,6 +11,7 @@ import ../rules/preview { Preview, preview_of }
 import ../rules/town { Move, Town }
 import ../search/culprit { Culprit, culprit_of }
 import ../search/plan { Plan, solve }
+import ./call_back { called_back, latest_release }
 import ./history { back_to_safety, first_turns, undone }
 import ./reel
 import ./saves
@@ -22,6 +23,7 @@ pub var moves: List<Move> = []
 // The game that Start over put away, for as long as Undo can bring it back.
 var erased: List<Move>? = none
 pub live can_undo = not @moves.is_empty() or @erased is not none
+pub live can_call_back = latest_release(@moves) is not none
 
 // The last move that was tried, if the rules refused it.
 pub var refused: Move? = none
@@ -215,6 +217,12 @@ pub fn dismiss_damage() {
 }
 
 pub fn undo() { go_back_to(@erased else undone(@moves)) }
+
+pub fn call_back() {
+  release = latest_release(@moves) else return
+  choose(@moves[release].line())
+  go_back_to(called_back((@puzzle else return).start, @moves, release))
+}
 
 pub fn start_over() {
   unfinished = if final_score() is none { some(@moves) } else { none }
