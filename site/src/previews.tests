@@ -187,3 +187,23 @@ test "in a window of any shape, a preview covers neither a long hint nor the tow
     expect not tab.overflows_horizontally(css(".preview"))
   }
 }
+
+test "a mark for water is in the picture, and covers no rider or warning sign" {
+  set_time_limit(120s)
+  (number, keys, letter) =
+    each((1, "", "A"), (7, "a a a shift+a", "B"), (42, "e", "C"), (42, "c", "A"))
+
+  tab = open_town(number)
+  tab.set_frame_rate(2)
+  for key in keys.words() { tab.press(key) }
+  wait(6s)
+  for key in ["v", letter.lower_ascii()] { tab.press(key) }
+  for (width, height) in [(1280, 800), (390, 700)] {
+    tab.resize(width, height)
+    expect tab.count(css(".to-cistern .pin")) == 1
+    others = tab.bounding_boxes(css(".rider, .ghost-rider, .warning-sign, .preview"))
+    for mark in tab.bounding_boxes(css(".to-cistern > *, .to-sea")) {
+      expect mark.x >= 0.0 and others.count(other => other.overlaps(mark)) == 0
+    }
+  }
+}

@@ -5,6 +5,10 @@ import ./pose { at_rest }
 
 const pin_size = 40.0
 
+// From the foot of a cistern. It's on the seaward side, where no rider goes, and above the place
+// for a warning sign.
+const beside_cistern = Point { x: -70.0, y: -72.0 }
+
 // A pin is above the head of anyone who's there now. `tier` lifts it clear of its neighbors.
 data Ghost { key rider: Size, at: Point, tier: Int }
 
@@ -59,7 +63,7 @@ pub view Ghosts(layout: Layout, outcome: Outcome) {
           width="68"
           height={F64(outcome.to_cistern) * bucket_height}
         />
-        <Gain at={Point { x: 68.0, y: -22.0 }} buckets={outcome.to_cistern}/>
+        <Gain at={beside_cistern} buckets={outcome.to_cistern}/>
       </g>
     }
     if outcome.to_sea > 0 {
