@@ -175,6 +175,8 @@ pub fn board(lines: [Line], edit riders: List<Rider>) {
 
     spec seen = riders
     if riders[i].aboard is none { riders[i].aboard = choose_line(lines, riders, riders[i]) }
+
+    // Rider i has now had their turn, which left those before them alone.
     prove has_had_turn(lines, seen, before[i], riders[i])
     prove every done in 0..=i { riders[..done] == seen[..done] }
   }

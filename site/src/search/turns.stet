@@ -103,6 +103,7 @@ fn Search.expand(edit self, town: Town, stores: [Store], stages: [Stage], at: Si
 
   Visit { position, releases, .. } = copy @visits[at]
   for index, run in stages[position.stage].runs {
+    // Each run before this one has been tried.
     invariant every done in stages[position.stage].runs[..index] {
       is_tried(town, stages, @visits, from, done)
     }
