@@ -72,6 +72,12 @@ These hold for any town and any moves, in every call that returns. They're about
 - Adding its buckets and releasing leads to just the town that it describes. The landing's cistern and the sea gain what it says.
 - It lists exactly the riders who'd travel or board, each where they'd end up, and exactly the lines whose need would change, with both needs.
 
+**A call back.** The claims are in site/src/state/call_back.stet. Which of two cars gives water back is only tested.
+- It takes back the latest release and no other, and leaves a game that the rules allow.
+- Every rider is exactly where they were before that release, in the same car or the same place in a queue. The cars and the sea are as they were too, and so is each terrace's water, counting its cistern and the cars beside it.
+- That line's upper car holds just the water that it set off with.
+- Every other car keeps the water that it holds now, unless that would take more than its cistern has, or more room. Then the cistern ends up dry or full, and the car ends up between what it holds now and what it held before the release.
+
 **The search.** The claims are on `solve` and `generate`.
 - No moves get everyone home in fewer releases than the par, or than the plan behind a hint.
 - If the search finds no plan, which is what the page calls a dead end, no moves get everyone home.
@@ -85,12 +91,13 @@ These hold for any town and any moves, in every call that returns. They're about
 ## What's checked on every call
 **That the par can be made,** and so can a hint's count. Each plan that the search finds is played through the rules before it's used, and the search panics if they disagree. Rewind uses the same check to know that it has gone back far enough. That the check never fails is only tested.
 
-**That the rules allow a preview's moves.** It plays them on a copy of the town, and panics if one is refused.
+**That the rules allow a preview's moves.** It plays them on a copy of the town, and panics if one is refused. A call back checks its pouring in the same way.
 
 ## What's only tested
 - **That every town opens, and each number keeps its town.** test/every_town.stet generates all 999, and compares each with its par and fingerprint in test/towns.txt. That runs as native code. slow/every_town_as_js.sh does the same as JavaScript, which is what players get, so run it after a change of the generator, the search or the toolchain.
 - **That the search ends, and finds plans that work.** It's compared with trying every move on 500 random towns, of which 100 have five terraces, two expresses and two porters. It's also compared on towns 1 to 14 and 17, and late in a game of five Far Coast towns.
 - **The culprit of a dead end.** It's compared with trying every move, a bucket at a time, on the dead ends among 400 random towns of five terraces and six lines.
+- That a call back ends, and agrees with the ticket's sums in random games of four towns. That it's saved, and ends a ride, a hint and a preview.
 - When a preview opens and closes, that it leaves the game and what's saved alone, and what waits for the picture.
 - The reason that's given for a refusal, the words of a hint, the stars and the town of the day.
 - Keeping scores and games in the browser, including from two tabs, after a failed save, from a damaged one and from the first version. A browser has no lock on this storage, so if two tabs save within a few milliseconds, one save may be lost.
@@ -105,14 +112,14 @@ These hold for any town and any moves, in every call that returns. They're about
 | rules/ | Lines, riders, the town and previews, with their claims |
 | search/ | The search behind the par, the hints and the dead ends, and for their culprits. pooled.stet and proofs/ are only for its proof |
 | coast/ | The generator, the towns' names, the scores and their rescue |
-| state/ | The game in this tab, what the browser has saved, the queue of animations, and the sounds |
+| state/ | The game in this tab, ways of going back in it, what the browser has saved, the queue of animations, and the sounds |
 | picture/ | The SVG, and the plain functions that place things in it |
 | controls/ | The cards, previews, queues, dialogs, keys and sentences |
 
 Saved scores and links name a town by its number, so any change to the generator changes what they mean. So can a change to the rules, since the generator plays by them.
 
 The page uses Stet's look, icons, dialog, tabs and shortcuts. These parts were left:
-- **extra/undo** keeps copies of a value. A game here is its list of moves, which is also what's saved, so Undo just shortens the list, and still works after a reload.
+- **extra/undo** keeps copies of a value. A game here is its list of moves, which is also what's saved, so Undo just shortens the list, Call back replaces its end with pouring, and both still work after a reload.
 - **extra/zoomable** zooms on a double click, and pressing a car twice has to add two buckets.
 - **toasts** and **tooltips** go away by themselves. Hints and refusals need to stay while the player thinks, so they have a strip under the picture. A toast that stays is drawn over dialogs, where on a phone it would hide part of the chart, so the notice of damage is the look's alert.
 - **floating** puts a box over the page, beside its button. A preview stays open while the player pours on any line, so it mustn't cover a card or the town.
