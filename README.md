@@ -51,7 +51,7 @@ Where the brief was silent:
 - Water can be poured back, or parked in a car to make room in the cistern. The par allows for that.
 
 ## What's proved
-These hold for any town and any moves, in every call that returns. They're about plain functions, so that the page calls the right one and shows its answer is only tested.
+These hold for any town and any moves, whenever the code gives an answer. A move is adding a bucket, pouring one back or releasing a line, so Undo and Call back aren't moves. The proofs are about the functions behind the page. That the page calls the right one, and shows its answer, is only tested.
 
 **The rules.** The claims are in site/src/rules, whose Town no other file can change.
 - The three rules above. A pair that's released with the heavier car on top always does move.
@@ -68,7 +68,7 @@ These hold for any town and any moves, in every call that returns. They're about
 
 **A preview.** The claims are in site/src/rules/preview.stet. Its sentences, its warning and its marks are only tested.
 - A line's need is the fewest buckets that make its upper car the heavier, and a preview adds just those that are missing.
-- It gives a reason exactly when the tank can't hold the need, or else the cistern lacks what's missing, and the figures are right.
+- It says that a line can't be moved exactly when the tank is too small for the need, or else the cistern is short. The figures that it gives are right.
 - Adding its buckets and releasing leads to just the town that it describes. The landing's cistern and the sea gain what it says.
 - It lists exactly the riders who'd travel or board, each where they'd end up, and exactly the lines whose need would change, with both needs.
 
@@ -76,17 +76,19 @@ These hold for any town and any moves, in every call that returns. They're about
 - It takes back the latest release and no other, and leaves a game that the rules allow.
 - Every rider is exactly where they were before that release, in the same car or the same place in a queue. The cars and the sea are as they were too, and so is each terrace's water, counting its cistern and the cars beside it.
 - That line's upper car holds just the water that it set off with.
-- Every other car keeps the water that it holds now, unless that would take more than its cistern has, or more room. Then the cistern ends up dry or full, and the car ends up between what it holds now and what it held before the release.
+- Every other car keeps the water that it holds now, unless its cistern would be left short or overfull. Then the cistern ends up dry or full, and the car holds an amount between what it has now and what it had before the release.
 
 **The search.** The claims are on `solve` and `generate`.
 - No moves get everyone home in fewer releases than the par, or than the plan behind a hint.
 - If the search finds no plan, which is what the page calls a dead end, no moves get everyone home.
 
 **Going back, and scores.**
-- Unless it's taking back Start over, Undo takes back the pouring since the last release, or else that release and the pouring before it. Rewind never takes back a turn after which everyone could still get home.
+- Undo takes back the pouring since the last release. If there's none, it takes back that release and the pouring before it. Taking back Start over is only tested.
+- Rewind never takes back a release after which everyone could still get home.
 - Recording a finish never worsens a best score or makes one up. Recording a game or a finish leaves every other town's alone.
-- Merging a tab's unsaved work with what's been saved since never loses, worsens or makes up a score. A game that another tab has changed stays as that tab left it, and the rest are this tab's. Keeping track of what's unsaved, and writing the result, are only tested.
-- Of the entries that are read from a damaged save, every town keeps its best score and a game, and nothing is made up. Finding those entries in the text is only tested.
+- When a tab merges its unsaved work with what's saved now, each town keeps the better of the two scores, and none is made up. But a score that was once saved, and has since been erased or overwritten, isn't put back.
+- That merge leaves alone any game that another tab has changed, and takes the rest from this tab. A move then saves this tab's game over any other for the town that it's playing. Keeping track of what's unsaved, and writing the result, are only tested.
+- From a damaged save, each town keeps the best of its scores that were found, and one of its games that were found. Nothing is made up. Finding them in the text is only tested.
 
 ## What's checked on every call
 **That the par can be made,** and so can a hint's count. Each plan that the search finds is played through the rules before it's used, and the search panics if they disagree. Rewind uses the same check to know that it has gone back far enough. That the check never fails is only tested.
