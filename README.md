@@ -33,7 +33,9 @@ There are 999 towns. Each is generated from its number, so an address such as `?
 
 Scores and unfinished games are kept in the browser. A town has one game, which all the tabs that show it share. Once it's finished in one, the others go back to the start.
 
-If a save fails, the page says so until one succeeds. Once there's room, that tab's next move saves its game, and the scores and games that it couldn't save before. A better score stays, and so does what other tabs have saved for other towns. Until then the tab keeps its unsaved game, even if another tab plays the same town, and its next move replaces that tab's game.
+If a save fails, a notice says so until it's dismissed or a move is saved. Once it's dismissed, more moves that fail don't bring it back. But stars that couldn't be saved always say so, at the finish and on the chart, until the browser holds that score or a better one for the town. So a finish that's no better than the saved one has no warning, since no stars are lost.
+
+Once there's room, that tab's next move saves its game, and the scores, games and choice of Sound that it couldn't save before. If there's room for the move but not for Sound, the notice stays. A better score stays, and so does what other tabs have saved for other towns. Until then the tab keeps its unsaved game, even if another tab plays the same town, and its next move replaces that tab's game.
 
 If what's saved is damaged, each score and each game that can still be read is kept. Text that isn't JSON, such as one that was cut short, is a fresh start. A game that the rules refuse is dropped when its town is opened. Each time the page says "Some saved progress couldn't be read.", until that's dismissed or a move is made. The browser keeps the old text under `water-trams.unread`.
 

@@ -22,6 +22,9 @@ pub view Chart(on.close) {
         <Icon name={icons.x}/>
       </button>
     </header>
+    if not saves.unsaved_bests.is_empty() {
+      <p class="alert warning">"Some of these stars couldn't be saved on this device."</p>
+    }
     for stretch in Stretch.all {
       <section>
         <h3>{stretch.title}<small>{stretch.summary()}</small></h3>
@@ -53,5 +56,6 @@ view TownLink(number: TownNumber, on.pick) {
   >
     <small>{number}<Stars count={saves.logbook.bests.get(number)?.stars() else 0}/></small>
     <b>{name_of(number)}</b>
+    if saves.unsaved_bests.has(number) { <span class="badge warning">"Not saved"</span> }
   </a>
 }

@@ -2,12 +2,16 @@ import icons { Icon }
 import ../coast/coast { TownNumber, name_of }
 import ../coast/logbook { Score }
 import ../state/game
+import ../state/saves
 
 pub view Finish(number: TownNumber, score: Score) {
   live over = score.releases - score.par
 
   <section class="finish" aria-label="Result">
     <Stars count={score.stars()}/>
+    if not saves.is_saved(number, score) {
+      <div class="alert warning" role="alert">"These stars couldn't be saved on this device."</div>
+    }
     <h2>
       if @over == 0 { "Right on par" } else { "{@over} over par" }
     </h2>

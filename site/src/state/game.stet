@@ -264,4 +264,5 @@ fn save() {
   }
 
   @has_unsaved_moves = saves.has_failed and saves.logbook.unfinished.has(number)
+  if not saves.has_failed { sounds.save_if_unsaved() }
 }

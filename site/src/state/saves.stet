@@ -2,7 +2,7 @@
 import json
 import storage
 import ../coast/coast { TownNumber }
-import ../coast/logbook { Logbook }
+import ../coast/logbook { Logbook, Score }
 import ../coast/salvage { salvage }
 
 pub const key = "water-trams"
@@ -24,11 +24,19 @@ pub var is_whole = false
 
 pub var is_damage_shown = false
 
+// The best scores that are only in this tab.
+pub live unsaved_bests = @logbook.bests.filter((town, best) => not is_saved(town, best))
+
 // A slot won't write its default over damaged text, so this has an empty game, as no save does.
 fn never_saved() -> Logbook {
   var odd = Logbook {}
   odd.unfinished[1] = []
   odd
+}
+
+// Whether the browser holds this score for the town, or a better one.
+pub fn is_saved(town: TownNumber, score: Score) -> Bool {
+  @stored.bests.get(town) is some(best) and best.releases <= score.releases
 }
 
 pub fn read_again() {

@@ -11,6 +11,11 @@ var audio: AudioContext? = none
 
 pub fn toggle() { @muted.set(@is_on) }
 
+// The notice of a failed save stays until the slot that failed has saved.
+pub fn save_if_unsaved() {
+  if @muted.has_failed { @muted.set(@muted.value) }
+}
+
 // A drop rises in pitch as the tank fills, and a release rings the tram's bell twice.
 pub fn announce(move: Move, buckets: Int) {
   pitch = 380.0 + 70.0 * F64(buckets)
