@@ -1,0 +1,37 @@
+// Pressing keys while "Laying the tracks…" shows.
+import test_tabs { BrowserTab, css, wait }
+import ./playing { guide, ledger, open_town, preview, send, stored, tally }
+
+with test_tabs
+
+fn press_while_loading(tab: BrowserTab, town: Int, keys: Str) {
+  tab.click("Towns")
+  tab.click(css("#town-{town}"))
+  for key in keys.words() { tab.press(key) }
+  expect tab.is_visible("Laying the tracks…")
+  wait(100ms)
+}
+
+test "a town opens on line A's card, whatever was pressed while it loaded" {
+  set_time_limit(120s)
+  (width, keys) = each(
+    (800, "r"),
+    (800, "u"),
+    (800, "h"),
+    (800, "f"),
+    (800, "shift+f"),
+    (800, "v f"),
+    (1280, "r"),
+  )
+
+  tab = open_town(42)
+  tab.set_frame_rate(1)
+  tab.resize(width, if width == 800 { 900 } else { 800 })
+  send(tab, "F", 3)
+  press_while_loading(tab, 14, keys)
+  tab.resize(800, 900)
+  expect tab.texts(css("fieldset .letter")) == ["A"]
+  expect tally(tab)[1] == "0" and ledger(tab)[1] == "0" and preview(tab).is_empty()
+  expect guide(tab) == "Get each rider to the terrace whose number they wear."
+  expect stored(tab).game(42).count(move => move is :release(_)) == 1
+}
