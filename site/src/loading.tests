@@ -1,6 +1,6 @@
 // Pressing keys while "Laying the tracks…" shows.
 import test_tabs { BrowserTab, css, wait }
-import ./playing { guide, ledger, open_town, preview, send, stored, tally }
+import ./playing { choose_town, guide, ledger, open_town, preview, send, stored, tally }
 
 with test_tabs
 
@@ -34,4 +34,25 @@ test "a town opens on line A's card, whatever was pressed while it loaded" {
   expect tally(tab)[1] == "0" and ledger(tab)[1] == "0" and preview(tab).is_empty()
   expect guide(tab) == "Get each rider to the terrace whose number they wear."
   expect stored(tab).game(42).count(move => move is :release(_)) == 1
+}
+
+// The game that's left has a line that the next town lacks, and something for each key to act on.
+test "no key does anything while a town loads, whatever game was left and whatever game opens" {
+  set_time_limit(120s)
+  left = each("a h v c", "a a a shift+a b b b shift+b c c c shift+c")
+  is_begun = each(false, true)
+  tab = open_town(1)
+  tab.set_frame_rate(1)
+  tab.resize(800, 900)
+  if is_begun { send(tab, "A", 3) }
+  wait(4s)
+  untouched = tab.screen()
+  for keys in ["r", "u", "h", "escape", "a", "c", "p a", "shift+a", "v a", "v c"] {
+    choose_town(tab, 4)
+    if tab.is_enabled("Start over") { tab.click("Start over") }
+    for key in left.words() { tab.press(key) }
+    games = stored(tab).unfinished
+    press_while_loading(tab, 1, keys)
+    expect (keys, tab.screen(), stored(tab).unfinished) == (keys, untouched, games)
+  }
 }

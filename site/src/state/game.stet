@@ -42,6 +42,13 @@ var has_unsaved_moves = false
 
 pub live town: Town? = @puzzle?.start.after(@moves)
 
+// The chosen and previewed lines are the open town's. While one loads, there's no game to act on.
+tested claim if @town is some(town) {
+  @chosen < town.lines.size and (@previewed else 0) < town.lines.size
+} else {
+  @chosen == 0 and @previewed is none and not @wants_hint and @moves.is_empty()
+}
+
 pub live preview: Preview? = if @town is some(town) and @previewed is some(line) {
   preview_of(town, line)
 } else {
