@@ -29,6 +29,8 @@ Undo also takes back **Start over**, and the whole game returns, with any water 
 
 The Home count, "Everyone is home.", the dead-end warning, its marks and Rewind wait until the picture has shown the release. Moves needn't wait, and the cards, queues, previews and hints follow the latest one, so there's no hint during a ride into a dead end. But releasing a line again while it's rolling, with no move between, is taken for a double click and ignored. A double click or tap on Rewind only rewinds.
 
+While "Laying the tracks…" shows, the game's keys do nothing, and nor does a click or a tap below the header. That goes for a press that only arrives once the town is open, because the page was busy. A town opens on line A's card.
+
 There are 999 towns. Each is generated from its number, so an address such as `?town=42` is the same puzzle for everyone. The first 18 bring in the ideas one at a time, and there's a town of the day. Par earns three stars, one over earns two, and any other finish one.
 
 Scores and unfinished games are kept in the browser. A town has one game, which all the tabs that show it share. Once it's finished in one, the others go back to the start.

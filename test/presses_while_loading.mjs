@@ -32,10 +32,13 @@ await withChromium(async openTab => {
   })
 
   await tab.waitFor(".urgent")
-  for (const [name, press] of presses) {
-    await press(whileLoading)
-    await sleep(100)
-    assert.deepEqual(await games(tab), saved, `${name} changed the game`)
+  for (const focus of ["Towns", "nothing"]) {
+    for (const [name, press] of presses) {
+      if (focus == "nothing") await tab.run(() => document.activeElement.blur())
+      await press(whileLoading)
+      await sleep(100)
+      assert.deepEqual(await games(tab), saved, `${name} changed the game, with ${focus} focused`)
+    }
   }
 
   await tab.press("u")

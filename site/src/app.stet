@@ -1,3 +1,4 @@
+import browser
 import icons { Icon }
 import site
 import widgets/shortcuts
@@ -26,7 +27,7 @@ var is_chart_open = false
 var is_help_open = false
 var listener = shortcuts.Listener()
 
-live commands = keys.commands_for(game.town?.lines.size else 0)
+live commands = if game.town is some(town) { keys.commands_for(town.lines.size) } else { [] }
 
 view Page() {
   <div
@@ -55,7 +56,7 @@ view Page() {
 }
 
 view Game(puzzle: Puzzle, town: Town) {
-  <main class="game" class.previewing={game.previewed is not none}>
+  <main class="game" class.previewing={game.previewed is not none} on.mount={drop_earlier_presses(element)}>
     <div class="stage">
       <Scene
         town={town}
@@ -84,6 +85,14 @@ view Game(puzzle: Puzzle, town: Town) {
       }
     </aside>
   </main>
+}
+
+// A search can hold the page still as a town loads, and what's pressed then arrives once it's open.
+// Keys are stopped at the window, since with nothing focused the page gets a copy with a new time.
+fn drop_earlier_presses(main: HTMLElement) {
+  opened_at = window.performance.now()
+  main.on_click(click => if click.time_stamp < opened_at { click.stop_propagation() }, capture: true)
+  window.on_keydown(key => if key.time_stamp < opened_at { key.stop_propagation() }, capture: true)
 }
 
 view Tally(puzzle: Puzzle, town: Town) {

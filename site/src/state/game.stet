@@ -90,6 +90,7 @@ task open_town {
 
   @puzzle = none
   @chosen = 0
+  jump_to([])
   saves.note_visit(number)
   made = await worker.run(() => generate(number)) else generate(number)
   @puzzle = made
