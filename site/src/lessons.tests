@@ -1,0 +1,36 @@
+// What the strip teaches before town 1's first release.
+import test_tabs
+import ./playing { guide, ledger, open_town, send, tally }
+
+with test_tabs
+
+const goal = "Get each rider to the terrace whose number they wear."
+const fill = "{goal} Press line A's third bucket, then release it."
+const go = "{goal} Line A is heavy enough now, so release it."
+
+test "after a call back, the lesson is to release the car that's still full" {
+  tab = open_town(1)
+  send(tab, "A", 3)
+  tab.click("Call back")
+  expect guide(tab) == go
+  send(tab, "A", 0)
+  expect tally(tab)[0] == "2/4"
+  expect guide(tab)
+    == "The water that you spent is now in the Market cistern. Use it again, to drive line B."
+}
+
+test "the lesson follows the water in line A, and gives way to a hint or a refusal" {
+  tab = open_town(1)
+  for said in [fill, fill, fill, go] {
+    expect guide(tab) == said
+    tab.press("a")
+  }
+
+  expect ledger(tab)[1] == "4" and guide(tab) == go
+  tab.click("Line A, bucket 3")
+  expect ledger(tab)[1] == "2" and guide(tab) == fill
+  for key in ["a", "b"] { tab.press(key) }
+  expect guide(tab) == "The Market cistern is dry."
+  tab.click("Hint")
+  expect guide(tab) == "Release line A. You can finish in 3 releases."
+}
