@@ -1,6 +1,6 @@
 // What the strip teaches before town 1's first release.
 import test_tabs
-import ./playing { guide, ledger, open_town, send, tally }
+import ./playing { guide, ledger, open_town, reload, send, tally }
 
 with test_tabs
 
@@ -33,4 +33,29 @@ test "the lesson follows the water in line A, and gives way to a hint or a refus
   expect guide(tab) == "The Market cistern is dry."
   tab.click("Hint")
   expect guide(tab) == "Release line A. You can finish in 3 releases."
+}
+
+type Way = pouring | reloading | calling_back | undoing_start_over
+
+test "doing just what the first lesson says releases line A, however its water got there" {
+  set_time_limit(120s)
+  (buckets, way) = (each(0..=4), Way.all[each(0..Way.all.size)])
+  tab = open_town(1)
+  tab.set_frame_rate(1)
+  for _ in 0..buckets { tab.press("a") }
+  match way {
+    :pouring => {}
+    :reloading => reload(tab)
+    :calling_back => if buckets >= 3 {
+      for key in ["shift+a", "b", "r"] { tab.press(key) }
+    }
+    :undoing_start_over => if buckets > 0 {
+      for tool in ["Start over", "Undo"] { tab.click(tool) }
+    }
+  }
+
+  expect guide(tab).ends_with(" release it.")
+  if guide(tab).contains("Press line A's third bucket") { tab.click("Line A, bucket 3") }
+  tab.click("Release line A")
+  expect tally(tab)[1] == "1"
 }
