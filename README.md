@@ -31,7 +31,7 @@ The Home count, "Everyone is home.", the dead-end warning, its marks and Rewind 
 
 While "Laying the tracks…" shows, the game's keys do nothing, and nor does a click or a tap below the header. That goes for a press that only arrives once the town is open, because the page was busy. A town opens on line A's card.
 
-There are 999 towns. Each is generated from its number, so an address such as `?town=42` is the same puzzle for everyone. The first 18 bring in the ideas one at a time, and there's a town of the day. Par earns three stars, one over earns two, and any other finish one.
+There are 999 towns. Each is generated from its number, so an address such as `?town=42` is the same puzzle for everyone. The first 18 bring in the ideas one at a time, and there's a town of the day. Until its first release, town 1 says to fill line A, or to release it if it would move. A hint or a refusal takes a lesson's place. Par earns three stars, one over earns two, and any other finish one.
 
 Scores and unfinished games are kept in the browser. A town has one game, which all the tabs that show it share. Once it's finished in one, the others go back to the start.
 

@@ -18,7 +18,7 @@ pub view Guide(town: Town, number: Int) {
         <strong>{advice}</strong>
         " {count_to_finish(town.releases, plan.turns.size)}"
       } else {
-        {lesson(number, town.releases)}
+        {lesson(number, town.releases, town.refusal(:release(0)) is none)}
       }
     </p>
     <div class="tools">

@@ -65,15 +65,16 @@ pub fn name_culprit(culprit: Culprit) -> Text {
 }
 
 // The first towns each teach one thing.
-pub table lesson(town_number: Int, releases: Int) -> Str {
-  1  | 0 => "Get each rider to the terrace whose number they wear. Press line A's third bucket, then release it."
-  1  | 1 => "The water that you spent is now in the Market cistern. Use it again, to drive line B."
-  2  | _ => "Riders going down are free ballast. Each one in the upper car saves you a bucket."
-  3  | _ => "A small cistern overflows. Park water in the car beside it, and there's room for more."
-  4  | _ => "Order matters. Let riders gather at a landing, and one release lifts a whole carful."
-  7  | _ => "A porter with a barrel takes one seat, but weighs two buckets."
-  10 | _ => "The red express skips a terrace. Riders take it first, unless it would run past their home."
-  _  | _ => "Get each rider to the terrace whose number they wear."
+pub table lesson(town_number: Int, releases: Int, can_release_a: Bool) -> Str {
+  1  | 0 | true => "Get each rider to the terrace whose number they wear. Line A is heavy enough now, so release it."
+  1  | 0 | _    => "Get each rider to the terrace whose number they wear. Press line A's third bucket, then release it."
+  1  | 1 | _    => "The water that you spent is now in the Market cistern. Use it again, to drive line B."
+  2  | _ | _    => "Riders going down are free ballast. Each one in the upper car saves you a bucket."
+  3  | _ | _    => "A small cistern overflows. Park water in the car beside it, and there's room for more."
+  4  | _ | _    => "Order matters. Let riders gather at a landing, and one release lifts a whole carful."
+  7  | _ | _    => "A porter with a barrel takes one seat, but weighs two buckets."
+  10 | _ | _    => "The red express skips a terrace. Riders take it first, unless it would run past their home."
+  _  | _ | _    => "Get each rider to the terrace whose number they wear."
 }
 
 // What the picture shows of a terrace and the cards don't, for someone who can't see it.
