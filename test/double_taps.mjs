@@ -44,4 +44,27 @@ async function checkSlowTown(openTab) {
   }
 }
 
-await withChromium(checkSlowTown)
+// Town 1 is slowed down here. Its Rewind keeps a release, so any other tool would leave a trace.
+async function checkEveryPlace(openTab) {
+  const tab = await openOnTouchScreen(openTab, 1)
+  for (const key of "aaaA") await tab.press(key)
+  const rewound = await shown(tab)
+  for (const [width, height] of [[320, 568], [1280, 800]]) {
+    await tab.resize(width, height)
+    for (const [how, apart, slowness] of [["tap", 150, 0], ["tap", 150, 800], ["tap", 400, 1500], ["click", 150, 800]]) {
+      for (const side of ["left", "right"]) {
+        const box = await reachDeadEnd(tab, "aaA")
+        await tab.run(slowness => document.querySelector(".urgent").addEventListener("click", () => {
+          for (const end = performance.now() + slowness; performance.now() < end;);
+        }), slowness)
+
+        const point = { ...middleOf(box), x: side == "left" ? box.left + 2 : box.right - 2 }
+        await pressTwice(tab, tab[how], point, apart)
+        const doing = `${how}s ${apart} ms apart, on the ${side}, ${width} wide and ${slowness} ms slower`
+        assert.deepEqual([doing, await shown(tab)], [doing, rewound])
+      }
+    }
+  }
+}
+
+await withChromium(openTab => Promise.all([checkSlowTown(openTab), checkEveryPlace(openTab)]))
