@@ -27,7 +27,7 @@ In a window up to 900 pixels wide, one card shows at a time, under a row of tabs
 
 Undo also takes back **Start over**, and the whole game returns, with any water poured since the last release. That works in the tab where it was pressed, until a move is made in that town in any tab, or the player leaves the town or reloads. A hint or a refused move doesn't end it, and a finished game isn't brought back. A tab only knows of another's moves by what's saved, so it misses one that couldn't be saved, or that left no trace while the browser had it frozen.
 
-The Home count, "Everyone is home.", the dead-end warning, its marks and Rewind wait until the picture has shown the release. Moves needn't wait, and the cards, queues, previews and hints follow the latest one, so there's no hint during a ride into a dead end. But releasing a line again while it's rolling, with no move between, is taken for a double click and ignored. A double click or tap on Rewind only rewinds.
+The Home count, "Everyone is home.", the dead-end warning, its marks and Rewind wait until the picture has shown the release. Moves needn't wait, and the cards, queues, previews and hints follow the latest one, so there's no hint during a ride into a dead end. But releasing a line again while it's rolling, with no move between, is taken for a double click and ignored. A double click or tap on Rewind only rewinds, however long that takes. For that, Undo, Call back, Start over and Hint ignore a press that was made while it was rewinding, and Hint ignores a tap for half a second more.
 
 While "Laying the tracks…" shows, the game's keys do nothing, and nor does a click or a tap below the header. That goes for a press that only arrives once the town is open, because the page was busy. A town opens on line A's card.
 

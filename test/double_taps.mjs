@@ -67,4 +67,5 @@ async function checkEveryPlace(openTab) {
   }
 }
 
-await withChromium(openTab => Promise.all([checkSlowTown(openTab), checkEveryPlace(openTab)]))
+const results = await Promise.allSettled([withChromium(checkSlowTown), withChromium(checkEveryPlace)])
+for (const { status, reason } of results) if (status == "rejected") throw reason

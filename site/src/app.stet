@@ -10,6 +10,7 @@ import ./controls/finish { Finish }
 import ./controls/guide { Guide }
 import ./controls/help { Basics, Help }
 import ./controls/keys
+import ./controls/late_presses
 import ./controls/ledger { Ledger }
 import ./controls/lines { Lines }
 import ./controls/queue { Queue }
@@ -56,7 +57,11 @@ view Page() {
 }
 
 view Game(puzzle: Puzzle, town: Town) {
-  <main class="game" class.previewing={game.previewed is not none} on.mount={drop_earlier_presses(element)}>
+  <main
+    class="game"
+    class.previewing={game.previewed is not none}
+    on.mount={late_presses.drop_those_from_loading(element)}
+  >
     <div class="stage">
       <Scene
         town={town}
@@ -85,14 +90,6 @@ view Game(puzzle: Puzzle, town: Town) {
       }
     </aside>
   </main>
-}
-
-// A search can hold the page still as a town loads, and what's pressed then arrives once it's open.
-// Keys are stopped at the window, since with nothing focused the page gets a copy with a new time.
-fn drop_earlier_presses(main: HTMLElement) {
-  opened_at = window.performance.now()
-  main.on_click(click => if click.time_stamp < opened_at { click.stop_propagation() }, capture: true)
-  window.on_keydown(key => if key.time_stamp < opened_at { key.stop_propagation() }, capture: true)
 }
 
 view Tally(puzzle: Puzzle, town: Town) {

@@ -1,7 +1,9 @@
 // The strip under the picture, which says what just happened or what to do.
+import browser
 import icons { Icon }
 import ../rules/town { Town }
 import ../state/game
+import ./late_presses
 import ./words { advise, count_to_finish, explain_refusal, lesson, name_culprit }
 
 pub view Guide(town: Town, number: Int) {
@@ -21,7 +23,7 @@ pub view Guide(town: Town, number: Int) {
         {lesson(number, town.releases, town.refusal(:release(0)) is none)}
       }
     </p>
-    <div class="tools">
+    <div class="tools" on.mount={late_presses.drop_those_from_rewinding(element)}>
       <button disabled={not game.can_undo} on.click={game.undo()}>
         <Icon name={icons.undo_2}/>"Undo"
       </button>
@@ -31,7 +33,7 @@ pub view Guide(town: Town, number: Int) {
       <button disabled={game.moves.is_empty()} on.click={game.start_over()}>
         <Icon name={icons.rotate_ccw}/>"Start over"
       </button>
-      // As they're two buttons, a double click or tap on Rewind doesn't press Hint.
+      // As they're two buttons, Stet drops the rest of a double click on Rewind.
       if game.is_dead_end {
         <button class="urgent" on.click={rewind()}><Icon name={icons.life_buoy}/>"Rewind"</button>
       } else {
@@ -45,5 +47,6 @@ pub view Guide(town: Town, number: Int) {
 
 fn rewind() {
   game.leave_dead_end()
+  late_presses.note_rewind()
   Window.focus("hint")
 }
