@@ -73,8 +73,8 @@ async function openTab(sendToBrowser, origin) {
     send,
     close: () => sendToBrowser("Target.disposeBrowserContext", { browserContextId }),
 
-    resize: (width, height) =>
-      send("Emulation.setDeviceMetricsOverride", { width, height, deviceScaleFactor: 1, mobile: false }),
+    resize: (width, height, deviceScaleFactor = 1) =>
+      send("Emulation.setDeviceMetricsOverride", { width, height, deviceScaleFactor, mobile: false }),
 
     async openTown(number) {
       await send("Page.navigate", { url: `${origin}/?town=${number}` })
