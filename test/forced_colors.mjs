@@ -67,6 +67,24 @@ async function checkSound(tab, scheme) {
   }
 }
 
+// Stet's look stops forcing the colors of a control that's pressed, selected or current. So these
+// screens have one of each, and every other kind of control too.
+async function checkEveryControl(tab, scheme) {
+  const controls = ":is(button, a):not(:disabled)"
+  for (const key of "aaava") await tab.press(key)
+  await check(tab, `${scheme}, in play`, controls, 3)
+  await tab.press("b")
+  await check(tab, `${scheme}, on another tab`, controls, 3)
+  for (const key of "AaaA") await tab.press(key)
+  await tab.waitFor(".urgent")
+  await check(tab, `${scheme}, in a dead end`, controls, 3)
+  for (const key of "ubBaaA") await tab.press(key)
+  await tab.waitFor(".finish")
+  await check(tab, `${scheme}, at the finish`, controls, 3)
+  await tab.click(middleOf(await tab.box("header button")))
+  await check(tab, `${scheme}, on the chart`, `dialog ${controls}`, 3)
+}
+
 await withChromium(async openTab => {
   for (const scheme of ["light", "dark"]) {
     const tab = await openTab()
@@ -81,6 +99,7 @@ await withChromium(async openTab => {
 
     await tab.openTown(1)
     await checkSound(tab, scheme)
+    await checkEveryControl(tab, scheme)
     await tab.close()
   }
 })
