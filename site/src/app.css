@@ -6,6 +6,9 @@ h1 i { color: var(--brass); font-weight: 400 }
 header button { min-height: 36px; padding: 0 10px; border: 0; background: none; box-shadow: none; color: inherit; outline-color: #fff }
 header button:hover { background: #ffffff22 }
 
+/* The look lets a pressed button keep its own colors in a high-contrast theme. Sound's need the dark header. */
+header button[aria-pressed] { forced-color-adjust: auto }
+
 .loading { display: grid; place-content: center; background: linear-gradient(#5fb0d8, #c4e2e2, #ffe0a8); color: var(--ink); font: italic 22px var(--font-heading) }
 
 .game { --preview-width: 0px; position: relative; display: grid; grid-template: "stage controls" minmax(0, 1fr) "guide controls" auto / minmax(0, 1fr) clamp(320px, 50%, 400px) }

@@ -13,3 +13,8 @@ b.express { background: var(--express) }
 b.ready { background: var(--brass); color: var(--ink) }
 b.previewed { outline: 2px dashed var(--ghost) }
 small { font-size: 11px }
+
+/* In a high-contrast theme, the look gives the selected tab's text the color that goes with this. */
+@media (forced-colors: active) {
+  .chooser :global([aria-selected="true"]) { background: Highlight }
+}
