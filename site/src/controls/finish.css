@@ -1,4 +1,4 @@
-.finish { display: grid; justify-items: center; align-content: center; flex: 1; max-height: 300px; gap: 8px; padding: 12px; border: 1px solid var(--brass); border-radius: 12px; background: var(--card); text-align: center }
+.finish { display: grid; justify-items: center; align-content: center; flex: 1; min-height: min-content; max-height: 300px; gap: 8px; padding: 12px; border: 1px solid var(--brass); border-radius: 12px; background: var(--card); text-align: center }
 h2 { margin: 0; font-size: 28px }
 p { margin: 0 0 6px }
 .alert { margin: 0; padding: 4px 10px; font-size: 14px }
