@@ -11,9 +11,11 @@ It's a web page of HTML and SVG, written in Stet. Stet's pages are experimental,
 ## Playing
 Press the buckets on a line's card to fill its upper car, and then **Release**. Or press the car and its wheel in the picture. **How to play** lists the keys. Pouring is free, and so are **Undo**, **Call back**, **Hint** and **Preview**. A card also shows each car's free seats, and the level of the cistern that fills it.
 
+After v or p, the page waits about a second and a half for a line's letter, and doesn't show when that runs out. A letter that comes later adds a bucket, and so does each repeat of one that's held down. Those are moves like any other, so they end the chance to undo Start over.
+
 **Call back** takes back the latest release, and keeps the pouring. That line's upper car holds the water that it set off with, and anything poured into the line since goes back to its cistern. The landing's cistern and the sea lose what the release gave them, and every other car keeps the water that it holds now. The cars and riders are where they were, and there's one release fewer. It works whenever the game has a release, even during a ride, in a dead end or after a finish, whose score stays. It ends a hint. Undo then takes back all the pouring since the release before.
 
-The ticket for Call back left two cases open, in which no town could meet all of that. Every bucket still has to be somewhere, and a cistern can't hold less than nothing or more than its capacity. So in just these cases, another car's water changes, by as little as will do:
+In two cases, no town could meet all of that. Every bucket still has to be somewhere, and a cistern can't hold less than nothing or more than its capacity. So in just these cases, another car's water changes, by as little as will do. The page doesn't announce it, and in a narrow window that car's card isn't the one that shows.
 - **The release's water has been poured on, into a car at the landing.** Cars filled there since give back what the cistern lacks, the later letter first. In town 1, release A with three buckets, add one to B and call back: A holds 3, and B and the Market have none.
 - **The line's own cistern has no room,** because the car beside it has poured back since. That car gets back what doesn't fit, so none is lost to the sea.
 
@@ -21,7 +23,9 @@ The ticket for Call back left two cases open, in which no town could meet all of
 
 One preview shows at a time, and follows this tab's pouring. It closes on a second press, Escape, any release, Undo, Call back, Start over, Rewind, leaving the town, or another tab changing the game. A refused move leaves it open. It isn't a move, and isn't saved.
 
-The page tells you when a town can't be finished any more, and **Rewind** goes back to where it still could. It names a culprit, and marks it with a warning sign. If endless water would get everyone home, that's the lowest terrace such that endless water there and below would do. Otherwise it's the fewest lines that would need endless tanks as well, and on a tie, the first such set alphabetically. That's worked out beside the game, so it can come up to half a second after the warning.
+The page tells you when a town can't be finished any more, and **Rewind** goes back to where it still could. It names a culprit, and marks it with a warning sign. If endless water would get everyone home, that's the lowest terrace such that endless water there and below would do. Otherwise it's the fewest lines that would need endless tanks as well, and on a tie, the first such set alphabetically. That's worked out beside the game, so it comes after the warning, and in a large town can take longer than half a second.
+
+The other searches hold the page still while they run. In town 227, on a desktop, finding a dead end can take most of a second as the ride ends, and again when that game is reopened. Rewind searches once for each release that it takes back, so it can take seconds. If a hint was asked for on the way into a dead end, none shows, but each pour there searches again. A slower device takes longer for all of these.
 
 In a window up to 900 pixels wide, one card shows at a time, under a row of tabs, with the preview and then the queues below it. A hint brings up its line, and so does calling a line back, or playing or previewing it by the keys or the picture. Choosing another tab leaves a preview open.
 
@@ -39,7 +43,11 @@ If a save fails, a notice says so until it's dismissed or a move is saved. Once 
 
 Once there's room, that tab's next move saves its game, and the scores, games and choice of Sound that it couldn't save before. If there's room for the move but not for Sound, the notice stays. A better score stays, and so does what other tabs have saved for other towns. Until then the tab keeps its unsaved game, even if another tab plays the same town, and its next move replaces that tab's game.
 
-If what's saved is damaged, each score and each game that can still be read is kept. Text that isn't JSON, such as one that was cut short, is a fresh start. A game that the rules refuse is dropped when its town is opened. Each time the page says "Some saved progress couldn't be read.", until that's dismissed or a move is made. The browser keeps the old text under `water-trams.unread`.
+If what's saved is damaged, each score and each game that can still be read is kept. Text that isn't JSON, such as one that was cut short, is a fresh start. A game that the rules refuse is dropped when its town is opened. Each time the page says "Some saved progress couldn't be read.", until that's dismissed or a move is made. The browser keeps the old text under `water-trams.unread`, but only the latest, so a second piece of damage replaces the copy of the first.
+
+A score that was saved, and has since vanished from the save, isn't put back, even by an open tab that had shown it.
+
+In a high-contrast theme, light or dark, the controls' words and Sound's icon stand out by at least 4.5 to 1.
 
 ## The rules
 From the brief:
@@ -105,8 +113,11 @@ These hold for any town and any moves, whenever the code gives an answer. A move
 - **The culprit of a dead end.** It's compared with trying every move, a bucket at a time, on the dead ends among 400 random towns of five terraces and six lines.
 - That a call back ends, and agrees with the ticket's sums in random games of four towns. That it's saved, and ends a ride, a hint and a preview.
 - When a preview opens and closes, that it leaves the game and what's saved alone, and what waits for the picture.
-- The reason that's given for a refusal, the words of a hint, the stars and the town of the day.
+- The reason that's given for a refusal, the words of a hint or a lesson, the stars and the town of the day.
 - Keeping scores and games in the browser, including from two tabs, after a failed save, from a damaged one and from the first version. A browser has no lock on this storage, so if two tabs save within a few milliseconds, one save may be lost.
+- That stars have a warning just when they'd be lost, and that a saved move ends the notice of a failed save.
+- That nothing pressed while a town loads has any effect on a game, and that a double click or tap on Rewind only rewinds. A page test's clock stands still while the page works, so scripts in test/ also try these on the built page in Chromium.
+- That the controls can be read with forced colors. A script measures their pixels in Chromium's two emulated themes.
 - That Start over and then Undo leaves an unfinished game as it was.
 - That the page makes each move that the rules allow, however fast they come.
 - That it fits windows from 320 by 256 pixels up, and can be played at 390 by 700 without scrolling.
@@ -120,7 +131,7 @@ These hold for any town and any moves, whenever the code gives an answer. A move
 | coast/ | The generator, the towns' names, the scores and their rescue |
 | state/ | The game in this tab, ways of going back in it, what the browser has saved, the queue of animations, and the sounds |
 | picture/ | The SVG, and the plain functions that place things in it |
-| controls/ | The cards, previews, queues, dialogs, keys and sentences |
+| controls/ | The cards, previews, queues, dialogs, keys and sentences, and the guard against presses that arrive late |
 
 Saved scores and links name a town by its number, so any change to the generator changes what they mean. So can a change to the rules, since the generator plays by them.
 

@@ -137,7 +137,7 @@ task celebrate {
   sounds.celebrate()
 }
 
-// This can take half a second, so it's kept away from the player's moves.
+// This can take more than half a second, so it's kept away from the player's moves.
 task find_culprit {
   restart on @judged
 
