@@ -47,7 +47,7 @@ If what's saved is damaged, each score and each game that can still be read is k
 
 A score that was saved, and has since vanished from the save, isn't put back, even by an open tab that had shown it.
 
-In a high-contrast theme, light or dark, the controls' words and Sound's icon stand out by at least 4.5 to 1.
+In a high-contrast theme, light or dark, Sound's icon and the words on every control that can be pressed stand out by at least 4.5 to 1.
 
 ## The rules
 From the brief:

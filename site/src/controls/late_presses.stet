@@ -25,7 +25,7 @@ pub action note_rewind() {
 }
 
 // Stet drops a second tap for only half a second. After a slower Rewind, it would land on Hint or
-// the tool beside it. So would one that's made just as the page wakes, in case the first had missed.
+// the tool beside it. So would a second try that's made just as the page wakes.
 pub fn drop_those_from_rewinding(tools: HTMLElement) {
   tools.on_click(click => if is_from_rewinding(click) { click.stop_propagation() }, capture: true)
 }
