@@ -2,7 +2,7 @@
 import random
 import test_tabs { BrowserTab, css, wait }
 import ./coast/generator { generate }
-import ./playing { guide, ledger, open_town, send, tally }
+import ./playing { guide, ledger, open_town, preview, send, tally }
 import ./rules/town { Move, in_cars, in_cisterns }
 
 with test_tabs
@@ -16,6 +16,19 @@ test "the keys fill, pour back, release, undo and ask for a hint" {
   expect tally(tab) == ["3/4", "2", "3"]
   for key in ["u", "h"] { tab.press(key) }
   expect guide(tab).starts_with("Add 1 bucket to line B.")
+}
+
+test "after v, a line's letter previews it if it comes in time, and otherwise adds a bucket" {
+  tab = open_town(1)
+  tab.press("v")
+  wait(2s)
+  tab.press("a")
+  expect ledger(tab) == ["5", "1", "0"] and preview(tab) == []
+  tab.press("v")
+  wait(1s)
+  tab.press("a")
+  expect ledger(tab) == ["5", "1", "0"]
+  expect preview(tab)[0] == "Add 2 buckets. It sends 3 to the Market cistern, and none to the sea."
 }
 
 fn press_keys_for(tab: BrowserTab, move: Move) {

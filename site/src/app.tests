@@ -69,6 +69,18 @@ test "pressing a full bucket pours it back, with those after it" {
   expect tab.count(css(".bucket[aria-pressed=true]")) == 1
 }
 
+test "nothing is poured back from an empty tank or into a full cistern, and the page says why" {
+  tab = open_town(1)
+  for key in ["p", "a"] { tab.press(key) }
+  expect guide(tab) == "Line A's tank is empty."
+  send(tab, "A", 3)
+  tab.click("Line B, bucket 1")
+  send(tab, "A", 2)
+  for key in ["p", "b"] { tab.press(key) }
+  expect guide(tab) == "The Market cistern has no room to take that water back."
+  expect tab.count(css("#card-1 [aria-pressed=true]")) == 1 and gauges(tab)[0] == "4/4"
+}
+
 test "in the picture, the upper car takes a bucket and the wheel releases the pair" {
   tab = open_town(1)
   tab.click(css("#line-0 .car:not(.upper)"))
@@ -220,6 +232,19 @@ test "doing just what the hints say finishes a large town at par, and each count
   }
 
   expect tally(tab) == ["9/9", "13", "13"]
+}
+
+test "doing just what the hints say finishes the last town, which has no town after it" {
+  set_time_limit(120s)
+  tab = open_town(999)
+  tab.set_frame_rate(4)
+  while not tab.is_disabled("Hint") {
+    tab.click("Hint")
+    obey(tab, guide(tab))
+  }
+
+  expect tab.texts(css(".finish p")) == ["That took 10 releases, and it can't be done in fewer."]
+  expect tab.texts(css(".finish a, .finish button")) == ["Play again"]
 }
 
 fn obey(tab: BrowserTab, hint: Str) {

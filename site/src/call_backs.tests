@@ -63,6 +63,19 @@ test "what's been poured since goes back, if it's in the same line or came down 
   expect tanks(tab) == [3, 0] and gauges(tab) == ["0/4", "3/8"] and ledger(tab) == ["3", "3", "0"]
 }
 
+test "what the line's cistern has no room for goes back to the car that was emptied into it" {
+  set_time_limit(120s)
+  tab = open_town(42)
+  tab.click("Line D, bucket 3")
+  send(tab, "A", 3)
+  send(tab, "C", 2)
+  for control in ["Line C, bucket 2", "Line D, bucket 1"] { tab.click(control) }
+  expect tanks(tab) == [0, 0, 2, 0, 0, 0]
+  tab.click("Call back")
+  expect tally(tab)[1] == "1" and tanks(tab) == [0, 0, 2, 1, 0, 0]
+  expect gauges(tab) == ["4/5", "5/5", "4/4", "5/8"] and sea(tab) == "0"
+}
+
 test "a second press takes back the release before, in every tab and after a reload" {
   set_time_limit(120s)
   (tab, other) = (open_town(42), open_town(42))

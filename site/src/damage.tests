@@ -79,6 +79,34 @@ test "a game that the rules refuse is reported like any other damage" {
   expect tab.stored(:local, "water-trams.unread") == text
 }
 
+// The copies of damaged text, from the first key on.
+fn copies(tab: BrowserTab) -> List<Text> {
+  keys = tab.stored_keys(:local).filter(key => key.starts_with("water-trams.unread"))
+  keys.sorted().filter_map(key => tab.stored(:local, key))
+}
+
+fn dismiss_after_saving(tab: BrowserTab, text: Str) {
+  tab.store(:local, "water-trams", text)
+  reload(tab)
+  tab.click("Dismiss")
+}
+
+test "each unreadable text gets a copy of its own, but a refused game replaces the first copy" {
+  tab = open_holding("first")
+  tab.click("Dismiss")
+  dismiss_after_saving(tab, "second")
+  expect tab.stored(:local, "water-trams.unread") == "first"
+  expect tab.stored(:local, "water-trams.unread.2") == "second"
+
+  refused = `{"unfinished":[[1,[{"release":0}]]]}`
+  dismiss_after_saving(tab, refused)
+  expect tab.stored(:local, "water-trams.unread") == refused
+  expect tab.stored(:local, "water-trams.unread.2") == "second"
+
+  for text in ["third", "second"] { dismiss_after_saving(tab, text) }
+  expect copies(tab) == [Text(refused), "second", "third"]
+}
+
 test "a game in play outlasts damage to its entry, and another tab's save after that" {
   (tab, other) = (open_town(1), open_town(2))
   send(tab, "A", 3)

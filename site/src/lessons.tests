@@ -1,4 +1,4 @@
-// What the strip teaches before town 1's first release.
+// What the strip teaches in the first towns.
 import test_tabs
 import ./playing { guide, ledger, open_town, reload, send, tally }
 
@@ -58,4 +58,19 @@ test "doing just what the first lesson says releases line A, however its water g
   if guide(tab).contains("Press line A's third bucket") { tab.click("Line A, bucket 3") }
   tab.click("Release line A")
   expect tally(tab)[1] == "1"
+}
+
+test "each town that brings in an idea has its lesson" {
+  (number, lesson) = each(
+    (2, "Riders going down are free ballast. Each one in the upper car saves you a bucket."),
+    (3, "A small cistern overflows. Park water in the car beside it, and there's room for more."),
+    (4, "Order matters. Let riders gather at a landing, and one release lifts a whole carful."),
+    (7, "A porter with a barrel takes one seat, but weighs two buckets."),
+    (
+      10,
+      "The red express skips a terrace. Riders take it first, unless it would run past their home.",
+    ),
+  )
+
+  expect guide(open_town(number)) == lesson
 }

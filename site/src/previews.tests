@@ -65,6 +65,18 @@ test "a preview warns of a need that's more than the tank, and later gives that 
   expect preview(tab) == ["Line B needs 4 buckets, and its tank holds 3."]
 }
 
+test "a preview gives each rider's place in a queue, in the riders' order" {
+  set_time_limit(120s)
+  tab = open_town(20)
+  tab.click("Preview line E")
+  expect preview(tab) == [
+    "Add 1 bucket. It sends 1 to the sea.",
+    "A rider for the Summit is first in the Gardens queue.",
+    "2 riders for the Quay get home.",
+    "A rider for the Chapel is second in the Gardens queue.",
+  ]
+}
+
 test "a preview follows the pouring on other lines, and doesn't borrow parked water" {
   set_time_limit(120s)
   tab = open_town(42)

@@ -29,6 +29,17 @@ test "one release over par earns two stars, and the town can be played again" {
   expect tally(tab) == ["0/4", "0", "3"]
 }
 
+test "two releases over par earn one star" {
+  tab = open_town(1)
+  for (letter, buckets) in [("A", 3), ("B", 1), ("B", 1), ("B", 1), ("A", 2)] {
+    send(tab, letter, buckets)
+  }
+
+  expect tab.is_visible("2 over par") and tab.count(css(".finish .earned")) == 1
+  expect tab.texts(css(".finish p")) == ["That took 5 releases. It can be done in 3."]
+  expect tab.count(css(".burst")) == 0 and ledger(tab) == ["3", "0", "3"]
+}
+
 test "a game survives a reload and a visit to another town, and so does an Undo" {
   tab = open_town(1)
   send(tab, "A", 3)
