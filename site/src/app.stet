@@ -20,7 +20,6 @@ import ./rules/town { Town }
 import ./state/game
 import ./state/reel
 import ./state/saves
-import ./state/sounds
 
 const config = site.Config { base: "./" }
 
@@ -41,8 +40,8 @@ view Page() {
       <button on.click={@is_help_open = true}>
         <Icon name={icons.circle_question_mark}/><span>"How to play"</span>
       </button>
-      <button aria-pressed={sounds.is_on} on.click={sounds.toggle()}>
-        <Icon name={if sounds.is_on { icons.volume_2 } else { icons.volume_x }}/>
+      <button aria-pressed={not saves.is_muted} on.click={saves.toggle_sound()}>
+        <Icon name={if saves.is_muted { icons.volume_x } else { icons.volume_2 }}/>
         <span>"Sound"</span>
       </button>
     </header>

@@ -94,7 +94,7 @@ task open_town {
   saves.note_visit(number)
   made = await worker.run(() => generate(number)) else generate(number)
   @puzzle = made
-  jump_to(saved_moves(made))
+  jump_to(saves.load_game(made) else [])
 }
 
 // A town has one game, whichever tab it's played in. A tab that fell behind would save its old
@@ -103,10 +103,9 @@ fn catch_up() {
   opened = @puzzle else return saves.read_again()
   (known, best) = (saves.logbook.game(opened.number), saves.logbook.bests.get(opened.number))
   saves.read_again()
-  latest = saved_moves(opened)
 
   // The game in play outlasts its saved copy being erased or damaged.
-  if latest.is_empty() and not saves.is_whole { return }
+  latest = saves.load_game(opened) else return
   if latest != known and not @has_unsaved_moves { jump_to(latest) }
 
   // A tab that slept through a whole game finds only its score.
@@ -121,14 +120,6 @@ task read_when_shown {
   run while tab.visible
 
   catch_up()
-}
-
-// A saved game that the rules refuse counts as not begun.
-fn saved_moves(opened: Puzzle) -> List<Move> {
-  found = saves.logbook.game(opened.number)
-  if opened.start.after(found) is not none { return found }
-  saves.drop_damaged_game(opened.number)
-  []
 }
 
 task celebrate {
@@ -265,12 +256,11 @@ fn final_score() -> Score? {
 
 fn save() {
   (number, played) = ((@puzzle else return).number, @moves)
-  if final_score() is some(earned) {
+  is_saved = if final_score() is some(earned) {
     saves.change(it => it.note_finish(number, earned))
   } else {
     saves.change(it => it.note_moves(number, played))
   }
 
-  @has_unsaved_moves = saves.has_failed and saves.logbook.unfinished.has(number)
-  if not saves.has_failed { sounds.save_if_unsaved() }
+  @has_unsaved_moves = not is_saved and saves.logbook.unfinished.has(number)
 }

@@ -1,20 +1,10 @@
 // The game's few sounds, which are all made of plain tones.
 import browser
-import storage
 import ../rules/town { Move }
-
-live muted = storage.slot("water-trams-muted", false)
-pub live is_on = not @muted.value
+import ./saves
 
 // A browser allows sound only after a click or a key press, so this is made for the first note.
 var audio: AudioContext? = none
-
-pub fn toggle() { @muted.set(@is_on) }
-
-// The notice of a failed save stays until the slot that failed has saved.
-pub fn save_if_unsaved() {
-  if @muted.has_failed { @muted.set(@muted.value) }
-}
 
 // A drop rises in pitch as the tank fills, and a release rings the tram's bell twice.
 pub fn announce(move: Move, buckets: Int) {
@@ -39,7 +29,7 @@ pub fn celebrate() {
 
 // The pitch is multiplied by `glide` over the length of the note.
 fn tone(pitch: F64, seconds: F64, delay: F64 = 0.0, glide: F64 = 1.0) {
-  if not @is_on { return }
+  if saves.is_muted { return }
   if @audio is none and window.supports("AudioContext") { @audio = AudioContext() }
   context = @audio else return
   start = context.current_time + delay
