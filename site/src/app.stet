@@ -17,9 +17,11 @@ import ./controls/queue { Queue }
 import ./controls/words { describe_terrace }
 import ./picture/scene { Scene }
 import ./rules/town { Town }
+import ./state/dead_end
 import ./state/game
 import ./state/reel
 import ./state/saves
+import ./state/selection
 
 const config = site.Config { base: "./" }
 
@@ -58,15 +60,15 @@ view Page() {
 view Game(puzzle: Puzzle, town: Town) {
   <main
     class="game"
-    class.previewing={game.previewed is not none}
+    class.previewing={selection.previewed is not none}
     on.mount={late_presses.drop_those_from_loading(element)}
   >
     <div class="stage">
       <Scene
         town={town}
         motion={reel.showing}
-        preview={game.preview}
-        culprit={game.culprit}
+        preview={selection.preview}
+        culprit={dead_end.culprit}
         seed={puzzle.number}
         is_festive={game.score?.releases == puzzle.par}
         on.move={game.play(value)}

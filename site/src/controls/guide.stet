@@ -2,7 +2,9 @@
 import browser
 import icons { Icon }
 import ../rules/town { Town }
+import ../state/dead_end
 import ../state/game
+import ../state/hint
 import ./late_presses
 import ./words { advise, count_to_finish, explain_refusal, lesson, name_culprit }
 
@@ -13,10 +15,10 @@ pub view Guide(town: Town, number: Int) {
         "Everyone is home."
       } else if game.refused is some(move) and explain_refusal(town, move) is some(reason) {
         <strong>{reason}</strong>
-      } else if game.is_dead_end {
+      } else if dead_end.is_reached {
         <strong>"Not everyone can get home from here. "</strong>
-        if game.culprit is some(culprit) { {name_culprit(culprit)} }
-      } else if game.hint is some(plan) and advise(town, plan) is some(advice) {
+        if dead_end.culprit is some(culprit) { {name_culprit(culprit)} }
+      } else if hint.plan is some(plan) and advise(town, plan) is some(advice) {
         <strong>{advice}</strong>
         " {count_to_finish(town.releases, plan.turns.size)}"
       } else {
@@ -34,10 +36,10 @@ pub view Guide(town: Town, number: Int) {
         <Icon name={icons.rotate_ccw}/>"Start over"
       </button>
       // As they're two buttons, Stet drops the rest of a double click on Rewind.
-      if game.is_dead_end {
+      if dead_end.is_reached {
         <button class="urgent" on.click={rewind()}><Icon name={icons.life_buoy}/>"Rewind"</button>
       } else {
-        <button id="hint" disabled={town.is_everyone_home()} on.click={game.ask_for_hint()}>
+        <button id="hint" disabled={town.is_everyone_home()} on.click={hint.ask()}>
           <Icon name={icons.lightbulb}/>"Hint"
         </button>
       }

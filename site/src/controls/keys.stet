@@ -3,6 +3,8 @@ import widgets/shortcuts { Command, Keys }
 import ../names { line_letter }
 import ../rules/town { Move }
 import ../state/game
+import ../state/hint
+import ../state/selection
 
 pub type Order = play(Move) | preview(Size) | close_preview | undo | call_back | hint
 
@@ -32,10 +34,10 @@ fn command(id: Order, label: Str, keys: Str) -> Command<Order> {
 pub fn obey(order: Order) {
   match order {
     :play(move) => game.play(move)
-    :preview(line) => game.toggle_preview(line)
-    :close_preview => game.close_preview()
+    :preview(line) => selection.toggle_preview(line)
+    :close_preview => selection.close_preview()
     :undo => game.undo()
     :call_back => game.call_back()
-    :hint => game.ask_for_hint()
+    :hint => hint.ask()
   }
 }

@@ -5,7 +5,10 @@ import ../picture/warning { WarningBadge }
 import ../rules/riders { head_count }
 import ../rules/town { Town }
 import ../search/culprit { blames_line }
+import ../state/dead_end
 import ../state/game
+import ../state/hint
+import ../state/selection
 import ./passenger { Passenger }
 import ./stop { Stop }
 import ./words { forecast }
@@ -15,8 +18,8 @@ pub view LineCard(town: Town, index: Size) {
   live letter = line_letter(index)
   live is_ready = town.refusal(:release(index)) is none
   live cells = max(town.upper_weight(index) - @line.water + @line.tank, town.lower_weight(index))
-  live is_culprit = blames_line(game.culprit, index)
-  live is_hinted = game.hinted_line == index
+  live is_culprit = blames_line(dead_end.culprit, index)
+  live is_hinted = hint.line == index
 
   task come_into_view {
     run while @is_hinted
@@ -55,9 +58,9 @@ pub view LineCard(town: Town, index: Size) {
     <button
       class="look"
       aria-label="Preview line {@letter}"
-      aria-expanded={game.previewed == index}
+      aria-expanded={selection.previewed == index}
       aria-controls="preview"
-      on.click={game.toggle_preview(index)}
+      on.click={selection.toggle_preview(index)}
     >
       <Icon name={icons.eye}/>"Preview"
     </button>

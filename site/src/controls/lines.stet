@@ -4,7 +4,8 @@ import ../names { line_letter }
 import ../picture/warning { WarningBadge }
 import ../rules/town { Town }
 import ../search/culprit { blames_line }
-import ../state/game
+import ../state/dead_end
+import ../state/selection
 import ./line_card { LineCard }
 import ./preview_panel { PreviewPanel }
 
@@ -36,19 +37,19 @@ view TabbedCard(town: Town) {
     class="chooser"
     aria-label="Lines"
     items={List.filled_by(town.lines.size, index => Size(index))}
-    selected={game.chosen}
-    on.select={game.choose(value)}
+    selected={selection.chosen}
+    on.select={selection.choose(value)}
   >
     view label(index) {
       line = town.lines[index]
       <b
         class.express={line.is_express()}
         class.ready={town.refusal(:release(index)) is none}
-        class.previewed={game.previewed == index}
+        class.previewed={selection.previewed == index}
       >
         {line_letter(index)}
       </b>
-      if blames_line(game.culprit, index) {
+      if blames_line(dead_end.culprit, index) {
         <WarningBadge/>
       } else {
         <small>"{line.top + 1}–{line.bottom + 1}"</small>
@@ -56,6 +57,6 @@ view TabbedCard(town: Town) {
     }
   </tabs.Tabs>
   <tabs.Panel id="lines" class="chosen">
-    <LineCard key={game.chosen} town={town} index={game.chosen}/>
+    <LineCard key={selection.chosen} town={town} index={selection.chosen}/>
   </tabs.Panel>
 }

@@ -3,12 +3,12 @@ import icons { Icon }
 import ../names { line_letter }
 import ../rules/preview { Outcome }
 import ../rules/town { Town }
-import ../state/game
+import ../state/selection
 import ./preview_words { describe_journeys, describe_water }
 
 pub view PreviewPanel(town: Town) {
   <div id="preview" aria-live="polite">
-    if game.previewed is some(line) and game.preview is some(preview) {
+    if selection.previewed is some(line) and selection.preview is some(preview) {
       // It may scroll, so the keyboard has to reach it.
       <section key={line} class="preview" aria-labelledby="preview-title" tabindex="0">
         <h3 id="preview-title"><Icon name={icons.eye}/>"Preview of line {line_letter(line)}"</h3>

@@ -7,18 +7,21 @@ import ../coast/coast { TownNumber }
 import ../coast/generator { Puzzle, generate }
 import ../coast/logbook { Score }
 import ../picture/motion { Motion }
-import ../rules/preview { Preview, preview_of }
 import ../rules/town { Move, Town }
-import ../search/culprit { Culprit, culprit_of }
-import ../search/plan { Plan, solve }
 import ./call_back { called_back, latest_release }
-import ./history { back_to_safety, first_turns, undone }
+import ./dead_end
+import ./history { back_to_safety, undone }
 import ./reel
 import ./saves
+import ./selection
 import ./sounds
 
 pub var puzzle: Puzzle? = none
 pub var moves: List<Move> = []
+
+// This goes up at each release and each jump, and never repeats. What only holds until then, such
+// as a hint, notes the turn that it's for, and so doesn't have to be cleared from here.
+pub var turn = 0
 
 // The game that Start over put away, for as long as Undo can bring it back.
 var erased: List<Move>? = none
@@ -28,48 +31,17 @@ pub live can_call_back = latest_release(@moves) is not none
 // The last move that was tried, if the rules refused it.
 pub var refused: Move? = none
 
-// A hint lasts until the next release.
-var wants_hint = false
-
-// The line whose card shows, where there's room for only one.
-pub var chosen: Size = 0
-
-// The line whose preview is open.
-pub var previewed: Size? = none
-
 // A game that couldn't be saved is only in this tab, so it doesn't give way to another tab's.
 var has_unsaved_moves = false
 
 pub live town: Town? = @puzzle?.start.after(@moves)
 
-// The chosen and previewed lines are the open town's. While one loads, there's no game to act on.
-tested claim if @town is some(town) {
-  @chosen < town.lines.size and (@previewed else 0) < town.lines.size
-} else {
-  @chosen == 0 and @previewed is none and not @wants_hint and @moves.is_empty()
-}
-
-pub live preview: Preview? = if @town is some(town) and @previewed is some(line) {
-  preview_of(town, line)
-} else {
-  none
-}
-
-live best_plan: Plan? = if @town is some(town) { solve(town) } else { none }
-pub live hint: Plan? = if @wants_hint { @best_plan } else { none }
-pub live hinted_line: Size? = @hint?.moves.first()?.line()
+// While a town loads, there's no game to act on.
+tested claim @town is not none or @moves.is_empty()
 
 // The town as the picture last showed it at rest. What would spoil a ride follows this one.
-live shown_town: Town? = if reel.showing is some(motion) { motion.before } else { @town }
+pub live shown_town: Town? = if reel.showing is some(motion) { motion.before } else { @town }
 pub live shown_home = @shown_town?.riders.count(rider => rider.is_home()) else 0
-
-// Pouring can always be reversed, so only a release calls for another search.
-live shown_releases = @shown_town?.releases else 0
-live judged: Town? = @puzzle?.start.after(first_turns(@moves, @shown_releases))
-pub live is_dead_end = @judged is some(judged) and solve(judged) is none
-
-// What's to blame for the dead end, once that's been worked out.
-pub var culprit: Culprit? = none
 
 // The score appears once the picture has shown the last rider home.
 pub live score: Score? = if reel.showing is none { final_score() } else { none }
@@ -89,7 +61,7 @@ task open_town {
   }
 
   @puzzle = none
-  @chosen = 0
+  selection.choose(0)
   jump_to([])
   saves.note_visit(number)
   made = await worker.run(() => generate(number)) else generate(number)
@@ -111,7 +83,7 @@ fn catch_up() {
   // A tab that slept through a whole game finds only its score.
   if saves.logbook.bests.get(opened.number) != best {
     @erased = none
-    close_preview()
+    selection.close_preview()
   }
 }
 
@@ -128,32 +100,12 @@ task celebrate {
   sounds.celebrate()
 }
 
-// This can take more than half a second, so it's kept away from the player's moves.
-task find_culprit {
-  restart on @judged
-
-  @culprit = none
-  if @is_dead_end and @judged is some(stuck) {
-    @culprit = await worker.run(() => culprit_of(stuck)) else culprit_of(stuck)
-  }
-}
-
 // A move that was refused during the ride mustn't hide the warning that follows it.
 task make_way_for_warning {
-  run while @is_dead_end
+  run while dead_end.is_reached
 
   @refused = none
 }
-
-task follow_hint {
-  restart on @hinted_line
-
-  bring_up_hint()
-}
-
-fn bring_up_hint() { choose(@hinted_line else return) }
-
-pub fn choose(line: Size) { @chosen = line }
 
 // A double click mustn't spend two releases. After any other move, a second one is meant.
 pub fn is_just_released(line: Size) -> Bool {
@@ -165,7 +117,7 @@ pub fn play(move: Move) -> ignorable Bool {
   before = @town else return false
   if before.is_everyone_home() { return false }
   if move is :release(line) and is_just_released(line) { return false }
-  choose(move.line())
+  selection.choose(move.line())
   after = before.after([move]) else {
     @refused = move
     sounds.refuse()
@@ -173,11 +125,7 @@ pub fn play(move: Move) -> ignorable Bool {
   }
 
   @refused = none
-  if move is :release(_) {
-    @wants_hint = false
-    close_preview()
-  }
-
+  if move is :release(_) { @turn += 1 }
   @erased = none
   @moves.push(move)
   reel.show(Motion { before, move, after })
@@ -196,19 +144,7 @@ pub fn set_tank(line: Size, buckets: Int) {
   }
 }
 
-pub fn ask_for_hint() {
-  @wants_hint = true
-  @refused = none
-  bring_up_hint()
-}
-
-pub fn toggle_preview(line: Size) {
-  if (@town else return).is_everyone_home() { return }
-  choose(line)
-  @previewed = if @previewed == line { none } else { line }
-}
-
-pub fn close_preview() { @previewed = none }
+pub fn forget_refusal() { @refused = none }
 
 pub fn dismiss_damage() {
   saves.hide_damage()
@@ -219,7 +155,7 @@ pub fn undo() { go_back_to(@erased else undone(@moves)) }
 
 pub fn call_back() {
   release = latest_release(@moves) else return
-  choose(@moves[release].line())
+  selection.choose(@moves[release].line())
   go_back_to(called_back((@puzzle else return).start, @moves, release))
 }
 
@@ -242,9 +178,8 @@ fn jump_to(take kept: List<Move>) {
   @moves = kept
   @erased = none
   @refused = none
-  @wants_hint = false
   @has_unsaved_moves = false
-  close_preview()
+  @turn += 1
   reel.cut()
 }
 
