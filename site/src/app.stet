@@ -19,6 +19,7 @@ import ./picture/scene { Scene }
 import ./rules/town { Town }
 import ./state/dead_end
 import ./state/game
+import ./state/player
 import ./state/reel
 import ./state/saves
 import ./state/selection
@@ -70,8 +71,8 @@ view Game(puzzle: Puzzle, town: Town) {
         preview={selection.preview}
         culprit={dead_end.culprit}
         seed={puzzle.number}
-        is_festive={game.score?.releases == puzzle.par}
-        on.move={game.play(value)}
+        is_festive={game.shown_score?.releases == puzzle.par}
+        on.move={player.play(value)}
       />
       <ol id="terraces" class="sr-only" aria-label="Terraces">
         for terrace in 0..town.cisterns.size { <li>{describe_terrace(town, terrace)}</li> }
@@ -82,7 +83,7 @@ view Game(puzzle: Puzzle, town: Town) {
     <aside aria-label="Controls" tabindex="-1" class.crowded={town.lines.size > 5}>
       <Tally puzzle={puzzle} town={town}/>
       <Ledger town={town}/>
-      if game.score is some(score) {
+      if game.shown_score is some(score) {
         <Finish number={puzzle.number} score={score}/>
       } else {
         for terrace in reverse 0..town.cisterns.size { <Queue town={town} terrace={terrace}/> }

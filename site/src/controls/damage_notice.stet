@@ -1,8 +1,8 @@
-import ../state/game
+import ../state/saved_game
 
 pub view DamageNotice() {
   <div class="alert warning" role="alert">
     <span>"Some saved progress couldn't be read."</span>
-    <button on.click={game.dismiss_damage()}>"Dismiss"</button>
+    <button on.click={saved_game.dismiss_damage()}>"Dismiss"</button>
   </div>
 }

@@ -1,7 +1,7 @@
 import icons { Icon }
 import ../coast/coast { TownNumber, name_of }
 import ../coast/logbook { Score }
-import ../state/game
+import ../state/going_back
 import ../state/saves
 
 pub view Finish(number: TownNumber, score: Score) {
@@ -27,7 +27,7 @@ pub view Finish(number: TownNumber, score: Score) {
       if TownNumber.of(number + 1) is some(next) {
         <a class="button primary" href="?town={next}" autofocus>"On to {name_of(next)}"</a>
       }
-      <button on.click={game.start_over()}>"Play again"</button>
+      <button on.click={going_back.start_over()}>"Play again"</button>
     </div>
   </section>
 }

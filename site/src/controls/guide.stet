@@ -4,7 +4,9 @@ import icons { Icon }
 import ../rules/town { Town }
 import ../state/dead_end
 import ../state/game
+import ../state/going_back
 import ../state/hint
+import ../state/player
 import ./late_presses
 import ./words { advise, count_to_finish, explain_refusal, lesson, name_culprit }
 
@@ -13,7 +15,7 @@ pub view Guide(town: Town, number: Int) {
     <p id="guide" role="status">
       if game.shown_home == town.riders.size {
         "Everyone is home."
-      } else if game.refused is some(move) and explain_refusal(town, move) is some(reason) {
+      } else if player.refused is some(move) and explain_refusal(town, move) is some(reason) {
         <strong>{reason}</strong>
       } else if dead_end.is_reached {
         <strong>"Not everyone can get home from here. "</strong>
@@ -26,13 +28,13 @@ pub view Guide(town: Town, number: Int) {
       }
     </p>
     <div class="tools" on.mount={late_presses.drop_those_from_rewinding(element)}>
-      <button disabled={not game.can_undo} on.click={game.undo()}>
+      <button disabled={not going_back.can_undo} on.click={going_back.undo()}>
         <Icon name={icons.undo_2}/>"Undo"
       </button>
-      <button disabled={not game.can_call_back} on.click={game.call_back()}>
+      <button disabled={not going_back.can_call_back} on.click={going_back.call_back()}>
         <Icon name={icons.arrow_up_from_line}/>"Call back"
       </button>
-      <button disabled={game.moves.is_empty()} on.click={game.start_over()}>
+      <button disabled={game.moves.is_empty()} on.click={going_back.start_over()}>
         <Icon name={icons.rotate_ccw}/>"Start over"
       </button>
       // As they're two buttons, Stet drops the rest of a double click on Rewind.
@@ -48,7 +50,7 @@ pub view Guide(town: Town, number: Int) {
 }
 
 fn rewind() {
-  game.leave_dead_end()
+  going_back.leave_dead_end()
   late_presses.note_rewind()
   Window.focus("hint")
 }

@@ -2,8 +2,9 @@
 import widgets/shortcuts { Command, Keys }
 import ../names { line_letter }
 import ../rules/town { Move }
-import ../state/game
+import ../state/going_back
 import ../state/hint
+import ../state/player
 import ../state/selection
 
 pub type Order = play(Move) | preview(Size) | close_preview | undo | call_back | hint
@@ -33,11 +34,11 @@ fn command(id: Order, label: Str, keys: Str) -> Command<Order> {
 
 pub fn obey(order: Order) {
   match order {
-    :play(move) => game.play(move)
+    :play(move) => player.play(move)
     :preview(line) => selection.toggle_preview(line)
     :close_preview => selection.close_preview()
-    :undo => game.undo()
-    :call_back => game.call_back()
+    :undo => going_back.undo()
+    :call_back => going_back.call_back()
     :hint => hint.ask()
   }
 }

@@ -6,8 +6,8 @@ import ../rules/riders { head_count }
 import ../rules/town { Town }
 import ../search/culprit { blames_line }
 import ../state/dead_end
-import ../state/game
 import ../state/hint
+import ../state/player
 import ../state/selection
 import ./passenger { Passenger }
 import ./stop { Stop }
@@ -69,11 +69,11 @@ pub view LineCard(town: Town, index: Size) {
       class.ready={@is_ready}
       aria-label="Release line {@letter}"
       aria-describedby="forecast-{index}"
-      on.click={game.play(:release(index))}
+      on.click={player.play(:release(index))}
     >
       "Release"
       <small id="forecast-{index}">
-        if game.is_just_released(index) { "rolling…" } else { {forecast(town, index)} }
+        if player.is_just_released(index) { "rolling…" } else { {forecast(town, index)} }
       </small>
     </button>
     <Supplies town={town} index={index}/>
@@ -109,7 +109,7 @@ view Bucket(town: Town, index: Size, bucket: Int) {
     class.dry={bucket > @line.water + town.cisterns[@line.top].water}
     aria-label="Line {line_letter(index)}, bucket {bucket}"
     aria-pressed={@is_full}
-    on.click={game.set_tank(index, if @is_full { bucket - 1 } else { bucket })}
+    on.click={player.set_tank(index, if @is_full { bucket - 1 } else { bucket })}
   >
     <Icon name={icons.droplet}/>
   </button>

@@ -1,6 +1,7 @@
 // The hint, which follows the player's pouring until the end of the turn that it was asked for in.
 import ../search/plan { Plan, solve }
 import ./game
+import ./player
 import ./selection
 
 var asked_in_turn: Int? = none
@@ -16,7 +17,7 @@ pub live line: Size? = @plan?.moves.first()?.line()
 
 pub fn ask() {
   @asked_in_turn = game.turn
-  game.forget_refusal()
+  player.forget_refusal()
   bring_up_card()
 }
 
