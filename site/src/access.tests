@@ -2,19 +2,19 @@
 import random
 import test_tabs { BrowserTab, css, wait }
 import ./coast/generator { generate }
-import ./playing { guide, ledger, open_town, preview, send, tally }
+import ./playing { guide, ledger, open_town, press_keys, preview, send, tally }
 import ./rules/town { Move, in_cars, in_cisterns }
 
 with test_tabs
 
 test "the keys fill, pour back, release, undo and ask for a hint" {
   tab = open_town(1)
-  for key in ["a", "a", "a", "a", "p", "a", "c"] { tab.press(key) }
+  press_keys(tab, "a a a a p a c")
   expect ledger(tab) == ["3", "3", "0"]
-  for key in ["shift+a", "b", "shift+b"] { tab.press(key) }
+  press_keys(tab, "shift+a b shift+b")
   wait(6s)
   expect tally(tab) == ["3/4", "2", "3"]
-  for key in ["u", "h"] { tab.press(key) }
+  press_keys(tab, "u h")
   expect guide(tab).starts_with("Add 1 bucket to line B.")
 }
 

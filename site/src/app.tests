@@ -1,7 +1,7 @@
 // Town 1 has six buckets at the Gardens. Two riders at the Market and one at the Quay are going
 // there, and one is going from the Market down to the Quay. Line A is the upper line.
 import test_tabs { BrowserTab, css, open_tab, wait }
-import ./playing { gauges, guide, ledger, open_town, send, tally }
+import ./playing { dead_end_warning, gauges, guide, ledger, open_town, press_keys, send, tally }
 
 with test_tabs
 
@@ -71,12 +71,12 @@ test "pressing a full bucket pours it back, with those after it" {
 
 test "nothing is poured back from an empty tank or into a full cistern, and the page says why" {
   tab = open_town(1)
-  for key in ["p", "a"] { tab.press(key) }
+  press_keys(tab, "p a")
   expect guide(tab) == "Line A's tank is empty."
   send(tab, "A", 3)
   tab.click("Line B, bucket 1")
   send(tab, "A", 2)
-  for key in ["p", "b"] { tab.press(key) }
+  press_keys(tab, "p b")
   expect guide(tab) == "The Market cistern has no room to take that water back."
   expect tab.count(css("#card-1 [aria-pressed=true]")) == 1 and gauges(tab)[0] == "4/4"
 }
@@ -120,7 +120,7 @@ test "a pair that's rolling ignores a second release, but other moves needn't wa
 
 test "a pair that's been filled again can be released before the picture has caught up" {
   tab = open_town(1)
-  for key in ["a", "a", "a", "shift+a", "a"] { tab.press(key) }
+  press_keys(tab, "a a a shift+a a")
   offered = tab.texts(css("#forecast-0"))
   tab.press("shift+a")
   expect tally(tab) == ["0/4", "2", "3"] and offered == ["ready"]
@@ -162,7 +162,7 @@ test "a dead end is announced, and Rewind goes back to just before the mistake" 
   send(tab, "A", 3)
   send(tab, "A", 2)  // This leaves one bucket at the top, and the last rider needs two.
   send(tab, "B", 1)
-  expect guide(tab) == "Not everyone can get home from here. The Gardens will run short of water."
+  expect guide(tab) == "{dead_end_warning} The Gardens will run short of water."
   tab.click("Rewind")
   expect gauges(tab) == ["3/4", "3/8"] and tally(tab) == ["2/4", "1", "3"]
 }

@@ -1,12 +1,11 @@
 // Calling a release back. Town 42 starts with 4, 5, 4 and 8 buckets, from the Market up.
 import test_tabs { BrowserTab, css, wait }
 import ./playing {
-  figures, gauges, guide, ledger, make_par, open_town, preview, reload, send, stars, stored, tally,
+  dead_end_warning, figures, finish_first_town, gauges, guide, ledger, open_town, preview, reload,
+  send, stars, stored, tally,
 }
 
 with test_tabs
-
-const warning = "Not everyone can get home from here."
 
 // The buckets in each line's upper car, from A on.
 fn tanks(tab: BrowserTab) -> List<Int> {
@@ -98,10 +97,10 @@ test "r leaves a dead end and closes a preview, and a ride that's called back br
   tab = open_town(42)
   send(tab, "B", 0)
   tab.click("Preview line E")
-  expect guide(tab).starts_with(warning) and tab.count(css(".culprit")) == 2
+  expect guide(tab).starts_with(dead_end_warning) and tab.count(css(".culprit")) == 2
   expect not preview(tab).is_empty()
   tab.press("r")
-  expect not guide(tab).contains(warning) and preview(tab) == [] and tally(tab)[0] == "0/9"
+  expect not guide(tab).contains(dead_end_warning) and preview(tab) == [] and tally(tab)[0] == "0/9"
   expect tab.count(css(".culprit, .warning-sign, .warning-badge, .ghosts")) == 0
 
   tab.click("Release line B")
@@ -109,14 +108,14 @@ test "r leaves a dead end and closes a preview, and a ride that's called back br
   expect tab.texts(css("#forecast-1")) == ["rolling…"]
   tab.click("Call back")
   for _ in 0..8 {
-    expect not guide(tab).contains(warning) and tally(tab) == ["0/9", "0", "11"]
+    expect not guide(tab).contains(dead_end_warning) and tally(tab) == ["0/9", "0", "11"]
     wait(500ms)
   }
 }
 
 test "a finish can be called back, all the way to the start, and keeps its stars" {
   tab = open_town(1)
-  make_par(tab)
+  finish_first_town(tab)
   tab.click("Call back")
   expect tally(tab) == ["3/4", "2", "3"] and tanks(tab) == [2, 0]
   expect gauges(tab) == ["2/4", "1/8"] and sea(tab) == "1" and stars(tab) == "3 stars"

@@ -1,10 +1,9 @@
 // Naming and marking what's to blame for a dead end.
 import test_tabs { css, wait }
-import ./playing { guide, open_town, reload, send }
+import ./playing { dead_end_warning, guide, open_town, reload, send }
 
 with test_tabs
 
-const warning = "Not everyone can get home from here."
 const any_mark = ".culprit, .warning-sign, .warning-badge"
 
 test "the cistern that will run short is named, and it alone is marked, until Rewind" {
@@ -14,7 +13,7 @@ test "the cistern that will run short is named, and it alone is marked, until Re
   tab = open_town(number)
   tab.set_frame_rate(4)
   send(tab, letter, buckets)
-  expect guide(tab) == "{warning} The {name} will run short of water."
+  expect guide(tab) == "{dead_end_warning} The {name} will run short of water."
   expect tab.count(css("#terrace-{terrace} .cistern.culprit .warning-sign")) == 1
   expect tab.count(css(any_mark)) == 2
   tab.click("Rewind")
@@ -32,7 +31,7 @@ test "the fewest lines that need larger tanks are named, and marked in the pictu
   tab = open_town(number)
   tab.set_frame_rate(4)
   send(tab, letter, buckets)
-  expect guide(tab) == "{warning} {sentence}"
+  expect guide(tab) == "{dead_end_warning} {sentence}"
   expect tab.texts(css(".culprit:has(> .warning-sign) .wheel")).join("") == culprits
   expect tab.texts(css("fieldset:has(.warning-badge) .letter")).join("") == culprits
   expect tab.count(css(".cistern.culprit")) == 0
@@ -46,12 +45,12 @@ test "the culprit outlasts pouring and a reload, and follows further releases" {
   tab.set_frame_rate(4)
   send(tab, "A", 3)
   tab.click("Line A, bucket 1")
-  expect guide(tab) == "{warning} The Market will run short of water."
+  expect guide(tab) == "{dead_end_warning} The Market will run short of water."
   reload(tab)
-  expect guide(tab) == "{warning} The Market will run short of water."
+  expect guide(tab) == "{dead_end_warning} The Market will run short of water."
   send(tab, "A", 3)
-  expect guide(tab) == "{warning} The Chapel will run short of water."
+  expect guide(tab) == "{dead_end_warning} The Chapel will run short of water."
   tab.click("Undo")
   wait(100ms)
-  expect guide(tab) == "{warning} The Market will run short of water."
+  expect guide(tab) == "{dead_end_warning} The Market will run short of water."
 }

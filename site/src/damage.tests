@@ -1,35 +1,26 @@
 // Opening the page when what the browser holds has been damaged.
 import json
 import random
-import test_tabs { BrowserTab, open_blank_tab, wait }
+import test_tabs { BrowserTab, wait }
 import ./coast/logbook { Logbook, Score }
-import ./playing { choose_town, ledger, open_town, reload, send, stars, stored, tally }
+import ./playing {
+  choose_town, damage_notice, ledger, open_town, reload, send, stars, stored, tally,
+}
 import ./rules/town { Move }
 
 with test_tabs
 
-const notice = "Some saved progress couldn't be read."
-
 const damaged = `{"last_visited":1,"bests":[[1,{"releases":3,"par":3}],[2,{"releases":4,"par":3}],`
   + `[3,"x"]],"unfinished":[[19,[{"nonsense":0}]],[1,[{"fill":0}]]]}`
 
-fn open_holding(text: Str?) -> BrowserTab {
-  tab = open_blank_tab()
-  tab.store(:local, "water-trams-muted", "true")
-  tab.store(:local, "water-trams", text)
-  tab.visit("/?town=1")
-  wait(100ms)
-  tab
-}
-
 test "a damaged score and a damaged game cost no others, and the page says so" {
-  tab = open_holding(damaged)
+  tab = open_town(1, saved: damaged)
   expect stars(tab) == "5 stars"
-  expect ledger(tab) == ["5", "1", "0"] and tab.is_visible(notice)
+  expect ledger(tab) == ["5", "1", "0"] and tab.is_visible(damage_notice)
   tab.click("Line A, bucket 2")
-  expect not tab.is_visible(notice) and tab.stored(:local, "water-trams.unread") == damaged
+  expect not tab.is_visible(damage_notice) and tab.stored(:local, "water-trams.unread") == damaged
   reload(tab)
-  expect stars(tab) == "5 stars" and not tab.is_visible(notice)
+  expect stars(tab) == "5 stars" and not tab.is_visible(damage_notice)
   tab.visit("/?town=19")
   wait(100ms)
   expect tally(tab) == ["0/9", "0", "13"] and ledger(tab) == ["14", "0", "0"]
@@ -37,33 +28,33 @@ test "a damaged score and a damaged game cost no others, and the page says so" {
 
 test "if nothing can be read, the page starts afresh and says so, but not on a first visit" {
   text: Str? = each(none, "nonsense", "", "[]", "null", damaged[..60])
-  tab = open_holding(text)
+  tab = open_town(1, saved: text)
   expect stars(tab) == "0 stars" and ledger(tab) == ["6", "0", "0"]
-  expect tab.is_visible(notice) == (text is not none)
+  expect tab.is_visible(damage_notice) == (text is not none)
 }
 
 test "the notice stays until it's dismissed, and then stays away" {
   text = each(damaged, "nonsense")
-  tab = open_holding(text)
+  tab = open_town(1, saved: text)
   tab.click("Hint")
   tab.click("Release line A")  // This is refused.
   wait(1m)
   choose_town(tab, 2)
   choose_town(tab, 1)
-  expect tab.is_visible(notice)
+  expect tab.is_visible(damage_notice)
   reload(tab)
-  expect tab.is_visible(notice)
+  expect tab.is_visible(damage_notice)
   tab.click("Dismiss")
-  expect not tab.is_visible(notice)
+  expect not tab.is_visible(damage_notice)
   reload(tab)
-  expect not tab.is_visible(notice) and tab.stored(:local, "water-trams.unread") == text
+  expect not tab.is_visible(damage_notice) and tab.stored(:local, "water-trams.unread") == text
 }
 
 test "a move ends the notice even if it can't be saved, and the rescued stars are saved later" {
-  tab = open_holding(damaged)
+  tab = open_town(1, saved: damaged)
   tab.set_storage_full(true)
   tab.click("Line A, bucket 2")
-  expect not tab.is_visible(notice)
+  expect not tab.is_visible(damage_notice)
   tab.set_storage_full(false)
   tab.click("Line A, bucket 3")
   expect stored(tab).bests.size == 2 and tab.stored(:local, "water-trams.unread") == damaged
@@ -71,11 +62,11 @@ test "a move ends the notice even if it can't be saved, and the rescued stars ar
 
 test "a game that the rules refuse is reported like any other damage" {
   text = `{"bests":[[2,{"releases":3,"par":3}]],"unfinished":[[1,[{"fill":0},{"release":0}]]]}`
-  tab = open_holding(text)
-  expect tab.is_visible(notice) and ledger(tab) == ["6", "0", "0"]
+  tab = open_town(1, saved: text)
+  expect tab.is_visible(damage_notice) and ledger(tab) == ["6", "0", "0"]
   tab.click("Dismiss")
   reload(tab)
-  expect not tab.is_visible(notice) and stars(tab) == "3 stars"
+  expect not tab.is_visible(damage_notice) and stars(tab) == "3 stars"
   expect tab.stored(:local, "water-trams.unread") == text
 }
 
@@ -92,7 +83,7 @@ fn dismiss_after_saving(tab: BrowserTab, text: Str) {
 }
 
 test "each unreadable text gets a copy of its own, but a refused game replaces the first copy" {
-  tab = open_holding("first")
+  tab = open_town(1, saved: "first")
   tab.click("Dismiss")
   dismiss_after_saving(tab, "second")
   expect tab.stored(:local, "water-trams.unread") == "first"
@@ -112,7 +103,7 @@ test "a game in play outlasts damage to its entry, and another tab's save after 
   send(tab, "A", 3)
   text = json.encode(stored(tab))
   tab.store(:local, "water-trams", text.replace("fill", each("release", "nonsense")))
-  expect tab.is_visible(notice)
+  expect tab.is_visible(damage_notice)
   other.click("Line A, bucket 1")
   expect tally(tab) == ["2/4", "1", "3"]
 }
@@ -155,8 +146,8 @@ test "every sound entry is kept, whatever damage lies around it" {
     + `]}`
   is_damaged = is_damaged or bests.size + games.size > 10
 
-  tab = open_holding(text)
-  is_told = tab.is_visible(notice)
+  tab = open_town(1, saved: text)
+  is_told = tab.is_visible(damage_notice)
   tab.click("Line A, bucket 1")
   sound.unfinished[1] = [:fill(0)]
   expect stored(tab) == sound and is_told == is_damaged

@@ -1,6 +1,6 @@
 // The second click of a double click, when the first has changed what's under the pointer.
 import test_tabs { BrowserTab, css, wait }
-import ./playing { guide, make_par, open_town, send, tally }
+import ./playing { finish_first_town, goal, guide, open_town, send, tally }
 
 with test_tabs
 
@@ -10,7 +10,7 @@ test "a double click on Rewind only rewinds, and Hint works afterwards" {
   send(tab, "B", 0)
   tab.double_click("Rewind")
   expect tally(tab)[1] == "0" and tab.count(css(".hinted")) == 0
-  expect guide(tab) == "Get each rider to the terrace whose number they wear."
+  expect guide(tab) == goal
   tab.click("Hint")
   expect guide(tab).ends_with("You can finish in 11 releases.")
 }
@@ -37,7 +37,7 @@ type Fleeting = rewind | play_again | next_town | close_help | close_chart | tow
 fn bring_up(tab: BrowserTab, control: Fleeting) -> Text {
   match control {
     :rewind => for buckets in [3, 2] { send(tab, "A", buckets) }
-    :play_again | :next_town => make_par(tab)
+    :play_again | :next_town => finish_first_town(tab)
     :close_help => tab.click("How to play")
     :close_chart | :town_link => tab.click("Towns")
     :dismiss => tab.store(:local, "water-trams", "nonsense")

@@ -1,24 +1,23 @@
 // Playing on after a save has failed.
 import random
-import test_tabs { BrowserTab }
+import test_tabs
 import ./playing {
-  choose_town, go_one_over, ledger, make_par, open_town, reload, send, stars, stored, tally,
+  choose_town, failed_save_notice, finish_first_town, ledger, open_town, reload, send, stars,
+  stored, tally,
 }
 import ./rules/town { Move }
 
 with test_tabs
 
-const notice = "Your changes couldn't be saved on this device."
-
 test "once there's room, the next move saves the game, though another tab has saved since" {
   (first, second) = (open_town(1), open_town(2))
   first.set_storage_full(true)
   send(first, "A", 3)
-  expect first.is_visible(notice)
+  expect first.is_visible(failed_save_notice)
   first.set_storage_full(false)
   second.click("Line A, bucket 1")
   send(first, "B", 1)
-  expect not first.is_visible(notice)
+  expect not first.is_visible(failed_save_notice)
   for tab in [first, second] { reload(tab) }
   expect tally(first) == ["3/4", "2", "3"] and ledger(second)[1] == "1"
 }
@@ -26,7 +25,7 @@ test "once there's room, the next move saves the game, though another tab has sa
 test "a score that couldn't be saved is saved later, from another town" {
   (first, second) = (open_town(1), open_town(2))
   first.set_storage_full(true)
-  make_par(first)
+  finish_first_town(first)
   first.set_storage_full(false)
   second.click("Line A, bucket 1")
   choose_town(first, 3)
@@ -40,10 +39,10 @@ test "a score that's saved late spares a better one, and a game that was begun s
   set_time_limit(120s)
   (first, second) = (open_town(1), open_town(1))
   first.set_storage_full(true)
-  go_one_over(first)
+  finish_first_town(first, is_one_over: true)
   choose_town(first, 3)
   first.set_storage_full(false)
-  make_par(second)
+  finish_first_town(second)
   second.click("Play again")
   second.click("Line A, bucket 1")
   first.click("Line A, bucket 1")
@@ -69,14 +68,6 @@ test "an unsaved game outlasts another tab's move in its town, but only while it
   }
 }
 
-// Goes to town 1, finishes it on par or one over, and comes back.
-fn make_score(tab: BrowserTab, releases: Int, home: Int) {
-  choose_town(tab, 1)
-  wasted = if releases == 4 { "a shift+a " } else { "" }
-  for key in "a a a shift+a {wasted}b shift+b a a shift+a".split(' ') { tab.press(key) }
-  choose_town(tab, home)
-}
-
 // What one tab has done: the game in a town of its own, and its scores in town 1.
 data Work { moves: List<Move> = [], scores: List<Int> = [] }
 
@@ -90,7 +81,9 @@ test "whenever there's room, a move saves all of its tab's work, and spares the 
     for tab in tabs { tab.set_storage_full(is_full) }
     if rng.chance(0.25) {
       releases = 3 + rng.below(2)
-      make_score(tabs[turn], releases, homes[turn])
+      choose_town(tabs[turn], 1)
+      finish_first_town(tabs[turn], is_one_over: releases == 4, is_hurried: true)
+      choose_town(tabs[turn], homes[turn])
       done[turn].scores.push(releases)
     } else if not done[turn].moves.is_empty() and rng.chance(0.4) {
       tabs[turn].click("Undo")
@@ -103,7 +96,7 @@ test "whenever there's room, a move saves all of its tab's work, and spares the 
 
     if not is_full {
       kept[turn] = done[turn]
-      expect not tabs[turn].is_visible(notice)
+      expect not tabs[turn].is_visible(failed_save_notice)
     }
 
     logbook = stored(tabs[turn])

@@ -1,10 +1,9 @@
 // What the strip teaches in the first towns.
 import test_tabs
-import ./playing { guide, ledger, open_town, reload, send, tally }
+import ./playing { goal, guide, ledger, open_town, press_keys, reload, send, tally }
 
 with test_tabs
 
-const goal = "Get each rider to the terrace whose number they wear."
 const fill = "{goal} Press line A's third bucket, then release it."
 const go = "{goal} Line A is heavy enough now, so release it."
 
@@ -29,7 +28,7 @@ test "the lesson follows the water in line A, and gives way to a hint or a refus
   expect ledger(tab)[1] == "4" and guide(tab) == go
   tab.click("Line A, bucket 3")
   expect ledger(tab)[1] == "2" and guide(tab) == fill
-  for key in ["a", "b"] { tab.press(key) }
+  press_keys(tab, "a b")
   expect guide(tab) == "The Market cistern is dry."
   tab.click("Hint")
   expect guide(tab) == "Release line A. You can finish in 3 releases."
@@ -46,9 +45,7 @@ test "doing just what the first lesson says releases line A, however its water g
   match way {
     :pouring => {}
     :reloading => reload(tab)
-    :calling_back => if buckets >= 3 {
-      for key in ["shift+a", "b", "r"] { tab.press(key) }
-    }
+    :calling_back => if buckets >= 3 { press_keys(tab, "shift+a b r") }
     :undoing_start_over => if buckets > 0 {
       for tool in ["Start over", "Undo"] { tab.click(tool) }
     }

@@ -1,13 +1,15 @@
 // Pressing keys while "Laying the tracks…" shows.
 import test_tabs { BrowserTab, css, wait }
-import ./playing { choose_town, guide, ledger, open_town, preview, send, stored, tally }
+import ./playing {
+  choose_town, goal, guide, ledger, open_town, press_keys, preview, send, stored, tally,
+}
 
 with test_tabs
 
 fn press_while_loading(tab: BrowserTab, town: Int, keys: Str) {
   tab.click("Towns")
   tab.click(css("#town-{town}"))
-  for key in keys.words() { tab.press(key) }
+  press_keys(tab, keys)
   expect tab.is_visible("Laying the tracks…")
   wait(100ms)
 }
@@ -32,7 +34,7 @@ test "a town opens on line A's card, whatever was pressed while it loaded" {
   tab.resize(800, 900)
   expect tab.texts(css("fieldset .letter")) == ["A"]
   expect tally(tab)[1] == "0" and ledger(tab)[1] == "0" and preview(tab).is_empty()
-  expect guide(tab) == "Get each rider to the terrace whose number they wear."
+  expect guide(tab) == goal
   expect stored(tab).game(42).count(move => move is :release(_)) == 1
 }
 
@@ -50,7 +52,7 @@ test "no key does anything while a town loads, whatever game was left and whatev
   for keys in ["r", "u", "h", "escape", "a", "c", "p a", "shift+a", "v a", "v c"] {
     choose_town(tab, 4)
     if tab.is_enabled("Start over") { tab.click("Start over") }
-    for key in left.words() { tab.press(key) }
+    press_keys(tab, left)
     games = stored(tab).unfinished
     press_while_loading(tab, 1, keys)
     expect (keys, tab.screen(), stored(tab).unfinished) == (keys, untouched, games)

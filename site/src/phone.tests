@@ -1,19 +1,8 @@
 // Playing at 390 by 700, where one card shows at a time.
-import test_tabs { BrowserTab, css, open_blank_tab, wait }
-import ./playing { choose_line, choose_town, guide, preview, send, tally }
+import test_tabs { BrowserTab, css }
+import ./playing { choose_line, choose_town, guide, open_town, press_keys, preview, send, tally }
 
 with test_tabs
-
-fn open_on_phone(number: Int) -> BrowserTab {
-  tab = open_blank_tab()
-  tab.add_touch_screen()
-  tab.resize(390, 700)
-  tab.store(:local, "water-trams-muted", "true")
-  tab.visit("/?town={number}")
-  tab.set_frame_rate(2)
-  wait(100ms)
-  tab
-}
 
 // A click scrolls to its target if it has to, which would take the tally out of view.
 fn part_out_of_view(tab: BrowserTab) -> Text? {
@@ -35,7 +24,7 @@ fn card(tab: BrowserTab) -> Text { tab.texts(css("fieldset .letter")).join("") }
 
 test "two lines are previewed and played without scrolling, and the card stays where it is" {
   set_time_limit(120s)
-  tab = open_on_phone(42)
+  tab = open_town(42, is_phone: true)
   choose_line(tab, "F")
   expect tab.texts(css(".supplies span"))
     == ["Market cistern: 4 of 5", "Free seats: 2 above, 0 below"]
@@ -54,7 +43,7 @@ test "two lines are previewed and played without scrolling, and the card stays w
 
 test "a release is called back without scrolling, and that brings up its line" {
   set_time_limit(120s)
-  tab = open_on_phone(42)
+  tab = open_town(42, is_phone: true)
   send(tab, "F", 3)
   choose_line(tab, "A")
   for control in ["Call back", "Preview line F"] {
@@ -67,7 +56,7 @@ test "a release is called back without scrolling, and that brings up its line" {
 
 test "each line's card and preview fit with the picture, a hint and the first queue" {
   set_time_limit(120s)
-  tab = open_on_phone(each(42, 220))
+  tab = open_town(each(42, 220), is_phone: true)
   tab.tap("Hint")
   for letter in ["A", "B", "C", "D", "E", "F"] {
     choose_line(tab, letter)
@@ -79,7 +68,7 @@ test "each line's card and preview fit with the picture, a hint and the first qu
 
 test "a hint brings up its line, each time that it's asked for, and when it moves on" {
   set_time_limit(120s)
-  tab = open_on_phone(3)
+  tab = open_town(3, is_phone: true)
   send(tab, "A", 2)
   tab.tap("Line A, bucket 1")
   for _ in 0..2 {
@@ -95,8 +84,8 @@ test "a hint brings up its line, each time that it's asked for, and when it move
 
 test "the keys and the picture bring up their line, and a preview outlasts choosing another" {
   set_time_limit(120s)
-  tab = open_on_phone(4)
-  for key in ["v", "b"] { tab.press(key) }
+  tab = open_town(4, is_phone: true)
+  press_keys(tab, "v b")
   expect card(tab) == "B"
   choose_line(tab, "A")
   expect card(tab) == "A" and tab.is_visible("Preview of line B")
@@ -114,7 +103,7 @@ test "the keys and the picture bring up their line, and a preview outlasts choos
 
 test "a culprit's tab is marked, since its card may be hidden" {
   set_time_limit(120s)
-  tab = open_on_phone(305)
+  tab = open_town(305, is_phone: true)
   send(tab, "E", 1)
   expect tab.texts(css("[role=tab]:has(.warning-badge)")) == ["B", "E"]
   expect part_out_of_view(tab) is none
@@ -122,7 +111,7 @@ test "a culprit's tab is marked, since its card may be hidden" {
 
 test "the four tools fit a touch screen of any size, with Rewind among them" {
   set_time_limit(120s)
-  tab = open_on_phone(1)
+  tab = open_town(1, is_phone: true)
   for buckets in [3, 2] { send(tab, "A", buckets) }
   expect tab.is_visible("Rewind")
   for (width, height) in [(320, 568), (375, 667), (430, 932), (560, 320), (840, 390), (1024, 768)] {

@@ -1,15 +1,38 @@
-// Steps and questions that the page's tests share.
+// The sentences, steps and questions that the page's tests share.
 import json
-import test_tabs { BrowserTab, css, open_tab, wait }
+import test_tabs { BrowserTab, css, open_blank_tab, wait }
 import ./coast/logbook { Logbook }
 
-// The sound is off, since the quick simulated browser has no audio.
-pub fn open_town(number: Int, browser: Str = "tab") -> BrowserTab {
-  tab = open_tab("/?town={number}", browser: browser)
-  tab.set_frame_rate(20)
+pub const goal = "Get each rider to the terrace whose number they wear."
+pub const dead_end_warning = "Not everyone can get home from here."
+pub const damage_notice = "Some saved progress couldn't be read."
+pub const failed_save_notice = "Your changes couldn't be saved on this device."
+
+// The sound is off, since the quick simulated browser has no audio. `saved` is what the browser
+// holds beforehand, and a phone has a touch screen of 390 by 700.
+pub fn open_town(
+  number: Int,
+  browser: Str = "tab",
+  saved: Str? = none,
+  is_phone: Bool = false,
+) -> BrowserTab {
+  tab = open_blank_tab(browser: browser)
+  if is_phone {
+    tab.add_touch_screen()
+    tab.resize(390, 700)
+  }
+
   tab.store(:local, "water-trams-muted", "true")
+  if saved is some(text) { tab.store(:local, "water-trams", text) }
+  tab.visit("/?town={number}")
+  tab.set_frame_rate(if is_phone { 2 } else { 20 })
   wait(100ms)
   tab
+}
+
+// The keys have spaces between them. No time passes, so the picture falls behind.
+pub fn press_keys(tab: BrowserTab, keys: Str) {
+  for key in keys.words() { tab.press(key) }
 }
 
 // Brings up a line's card, if the window shows only one.
@@ -25,18 +48,19 @@ pub fn send(tab: BrowserTab, letter: Str, buckets: Int) {
   wait(4s)
 }
 
-// These two finish town 1.
-pub fn make_par(tab: BrowserTab) {
-  send(tab, "A", 3)
-  send(tab, "B", 1)
-  send(tab, "A", 2)
-}
-
-pub fn go_one_over(tab: BrowserTab) {
-  send(tab, "A", 3)
-  send(tab, "A", 1)
-  send(tab, "B", 1)
-  send(tab, "A", 2)
+// Plays town 1 from its start, on par or one over. A hurried game is played by the keys, and ends
+// before the picture has shown any of it.
+pub fn finish_first_town(tab: BrowserTab, is_one_over: Bool = false, is_hurried: Bool = false) {
+  var turns: List<(Text, Int)> = [("A", 3), ("B", 1), ("A", 2)]
+  if is_one_over { turns.insert(1, ("A", 1)) }
+  for (letter, buckets) in turns {
+    if is_hurried {
+      key = letter.lower_ascii()
+      press_keys(tab, "{key} ".repeat(buckets) + "shift+{key}")
+    } else {
+      send(tab, letter, buckets)
+    }
+  }
 }
 
 pub fn town_name(tab: BrowserTab) -> Text {

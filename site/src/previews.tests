@@ -1,6 +1,9 @@
 // Looking ahead.
 import test_tabs { BrowserTab, css, wait }
-import ./playing { choose_town, figures, guide, ledger, open_town, preview, send, tally }
+import ./playing {
+  choose_town, figures, finish_first_town, guide, ledger, open_town, press_keys, preview, send,
+  tally,
+}
 
 with test_tabs
 
@@ -95,7 +98,7 @@ test "previewing by the keys leaves a hint to be read, and Start over to be take
   tab = open_town(1)
   send(tab, "A", 3)
   for control in ["Start over", "Hint"] { tab.click(control) }
-  for key in ["v", "b"] { tab.press(key) }
+  press_keys(tab, "v b")
   expect preview(tab) == ["Line B needs 1 more, and the Market cistern has 0."]
   expect ledger(tab) == ["6", "0", "0"]
   expect guide(tab) == "Add 3 buckets to line A. You can finish in 3 releases."
@@ -140,7 +143,8 @@ test "a preview outlasts refused moves, the help being closed, and play in anoth
 
 test "there's nothing to preview once everyone is home" {
   tab = open_town(1)
-  for key in "a a a shift+a b shift+b a a shift+a v a".split(' ') { tab.press(key) }
+  finish_first_town(tab, is_hurried: true)
+  press_keys(tab, "v a")
   expect preview(tab) == []
 }
 
@@ -207,7 +211,7 @@ test "a mark for water is in the picture, and covers no rider or warning sign" {
 
   tab = open_town(number)
   tab.set_frame_rate(2)
-  for key in keys.words() { tab.press(key) }
+  press_keys(tab, keys)
   wait(6s)
   for key in ["v", letter.lower_ascii()] { tab.press(key) }
   for (width, height) in [(1280, 800), (390, 700)] {

@@ -1,31 +1,29 @@
 // What waits for the picture, and what doesn't.
 import test_tabs { css, wait }
-import ./playing { guide, open_town, preview, reload, send, tally }
+import ./playing { dead_end_warning, guide, open_town, press_keys, preview, reload, send, tally }
 
 with test_tabs
-
-const warning = "Not everyone can get home from here."
 
 test "the Home count, the warning, its marks and Rewind wait for the ride" {
   set_time_limit(120s)
   tab = open_town(42)
   tab.click("Release line B")
   for _ in 0..3 {
-    expect tally(tab) == ["0/9", "1", "11"] and not guide(tab).contains(warning)
+    expect tally(tab) == ["0/9", "1", "11"] and not guide(tab).contains(dead_end_warning)
     expect not tab.is_visible("Rewind") and tab.count(css(".culprit")) == 0
     wait(1s)
   }
 
-  expect tally(tab) == ["1/9", "1", "11"] and guide(tab).starts_with(warning)
+  expect tally(tab) == ["1/9", "1", "11"] and guide(tab).starts_with(dead_end_warning)
   expect tab.is_visible("Rewind") and tab.count(css(".culprit")) == 2
 }
 
 test "when releases come faster than the picture, each one's news comes as its own ride ends" {
   tab = open_town(1)
-  for key in "a a a shift+a a a shift+a b shift+b".split(' ') { tab.press(key) }
+  press_keys(tab, "a a a shift+a a a shift+a b shift+b")
   var news = List<(Text, Bool, Bool)>()
   for _ in 0..40 {
-    now = (tally(tab)[0], guide(tab).contains(warning), tab.is_visible("Rewind"))
+    now = (tally(tab)[0], guide(tab).contains(dead_end_warning), tab.is_visible("Rewind"))
     expect now.0 == "{tab.count(css(".house.lit"))}/4"
     if news.last() != now { news.push(now) }
     wait(200ms)
@@ -58,19 +56,19 @@ test "a refusal or a hint during the ride doesn't hide the warning" {
   tab = open_town(1)
   send(tab, "A", 3)
   for key in ["a", "a", "shift+a", each("shift+b", "h")] { tab.press(key) }
-  expect not guide(tab).contains(warning)
+  expect not guide(tab).contains(dead_end_warning)
   wait(4s)
-  expect guide(tab).starts_with(warning)
+  expect guide(tab).starts_with(dead_end_warning)
 }
 
 test "a dead end that has no ride to wait for is told at once, and one that's undone never is" {
   (tab, other) = (open_town(1), open_town(1))
   send(tab, "A", 3)
   for control in ["Line A, bucket 2", "Release line A"] { tab.click(control) }
-  expect guide(other).starts_with(warning)
+  expect guide(other).starts_with(dead_end_warning)
   is_reloaded = each(true, false)
   if is_reloaded { reload(tab) } else { tab.click("Undo") }
-  expect guide(tab).starts_with(warning) == is_reloaded
+  expect guide(tab).starts_with(dead_end_warning) == is_reloaded
   wait(4s)
-  expect guide(tab).starts_with(warning) == is_reloaded
+  expect guide(tab).starts_with(dead_end_warning) == is_reloaded
 }

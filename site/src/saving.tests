@@ -1,15 +1,13 @@
 // Finishing towns, moving between them, and coming back later.
 import random
 import test_tabs { BrowserTab, css, open_tab, wait }
-import ./playing {
-  figures, gauges, go_one_over, ledger, make_par, open_town, send, tally, town_name,
-}
+import ./playing { figures, finish_first_town, gauges, ledger, open_town, send, tally, town_name }
 
 with test_tabs
 
 test "making par earns three stars, and leads to a fresh game in the next town" {
   tab = open_town(1)
-  make_par(tab)
+  finish_first_town(tab)
   expect tab.is_visible("Right on par") and tab.count(css(".finish .earned")) == 3
   expect tab.count(css(".house:not(.lit)")) == 0 and tab.count(css(".burst")) == 5
   expect tab.is_focused("On to Port Tremouth")
@@ -21,7 +19,7 @@ test "making par earns three stars, and leads to a fresh game in the next town" 
 
 test "one release over par earns two stars, and the town can be played again" {
   tab = open_town(1)
-  go_one_over(tab)
+  finish_first_town(tab, is_one_over: true)
   expect tab.is_visible("1 over par") and tab.count(css(".finish .earned")) == 2
   expect tab.texts(css(".finish p")) == ["That took 4 releases. It can be done in 3."]
   expect tab.count(css(".burst")) == 0
@@ -135,7 +133,7 @@ test "a hint and a result outlast play in another town, and a result gives way t
   tab.click("Hint")
   elsewhere.click("Line A, bucket 1")
   expect tab.count(css(".hinted")) == 1
-  make_par(tab)
+  finish_first_town(tab)
   elsewhere.click("Line A, bucket 1")
   expect tab.is_visible("Right on par")
   send(open_town(1), "A", 3)
@@ -176,8 +174,8 @@ test "a score and a game that were saved by the first version still open" {
 test "two tabs that finish one town keep the better score" {
   set_time_limit(120s)
   (quick, slow) = (open_town(1), open_town(1))
-  make_par(quick)
-  go_one_over(slow)
+  finish_first_town(quick)
+  finish_first_town(slow, is_one_over: true)
   expect slow.is_visible("1 over par")
   slow.reload()
   slow.click("Towns")
@@ -187,7 +185,7 @@ test "two tabs that finish one town keep the better score" {
 test "a town can be finished when nothing can be saved, and the page says so" {
   tab = open_town(1)
   tab.set_storage_full(true)
-  make_par(tab)
+  finish_first_town(tab)
   expect tab.is_visible("Right on par") and tab.screen().contains("couldn't be saved")
 }
 
@@ -203,11 +201,11 @@ test "a saved game that the rules refuse is dropped" {
 test "the chart keeps the best of several tries" {
   set_time_limit(120s)
   tab = open_town(1)
-  go_one_over(tab)
+  finish_first_town(tab, is_one_over: true)
   tab.click("Play again")
-  make_par(tab)
+  finish_first_town(tab)
   tab.click("Play again")
-  go_one_over(tab)
+  finish_first_town(tab, is_one_over: true)
   tab.reload()
   tab.click("Towns")
   expect tab.count(css("#town-1 .earned")) == 3 and tab.count(css(".chart .earned")) == 3
@@ -251,7 +249,7 @@ test "a game plays through with the sound on, and it stays off after a reload" {
   tab.set_frame_rate(5)
   wait(100ms)
   expect tab.attribute("Sound", "aria-pressed") == "true"
-  make_par(tab)
+  finish_first_town(tab)
   tab.click("Sound")
   tab.reload()
   expect tab.attribute("Sound", "aria-pressed") == "false"

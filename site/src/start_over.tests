@@ -1,7 +1,9 @@
 // Taking back Start over.
 import random
 import test_tabs { BrowserTab, wait }
-import ./playing { choose_town, guide, ledger, make_par, open_town, reload, send, stored, tally }
+import ./playing {
+  choose_town, finish_first_town, guide, ledger, open_town, reload, send, stored, tally,
+}
 
 with test_tabs
 
@@ -73,7 +75,7 @@ test "Start over is final after a move in any tab, a visit to another town or a 
 
 test "a finished game isn't brought back" {
   tab = open_town(1)
-  make_par(tab)
+  finish_first_town(tab)
   tab.click(each("Play again", "Start over"))
   expect tab.is_disabled("Undo")
   tab.press("u")

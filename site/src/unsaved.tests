@@ -1,12 +1,12 @@
 // What the page says of work that it couldn't save.
 import random
 import test_tabs { BrowserTab, becomes_true, css, open_tab, wait }
-import ./playing { choose_town, figures, make_par, open_town, reload, send, stars, stored, tally }
+import ./playing {
+  choose_town, failed_save_notice, figures, finish_first_town, open_town, press_keys, reload, send,
+  stars, stored, tally,
+}
 
 with test_tabs
-
-const notice = "Your changes couldn't be saved on this device."
-const warning = "These stars couldn't be saved on this device."
 
 test "a finish that couldn't be saved says so in view, though the notice was dismissed" {
   set_time_limit(120s)
@@ -19,7 +19,8 @@ test "a finish that couldn't be saved says so in view, though the notice was dis
   tab.click("Dismiss")
   send(tab, "B", 1)
   send(tab, "A", 2)
-  expect tab.count(css(".finish .earned")) == 3 and tab.is_visible(warning)
+  expect tab.count(css(".finish .earned")) == 3
+    and tab.is_visible("These stars couldn't be saved on this device.")
   controls = tab.bounding_box(css("aside"))
   for part in [css(".tally"), css(".finish .stars"), css(".finish .alert"), "Play again"] {
     box = tab.bounding_box(part)
@@ -35,7 +36,7 @@ test "a finish that couldn't be saved says so in view, though the notice was dis
 
 test "a finish that was saved has no warning" {
   tab = open_town(1)
-  make_par(tab)
+  finish_first_town(tab)
   expect tab.count(css(".finish .earned")) == 3 and not tab.screen().contains("couldn't be saved")
 }
 
@@ -45,20 +46,12 @@ test "the notice that Sound couldn't be saved goes with the first move that is" 
   wait(100ms)
   tab.set_storage_full(true)
   tab.click("Sound")
-  expect tab.is_visible(notice)
+  expect tab.is_visible(failed_save_notice)
   tab.set_storage_full(false)
   send(tab, "A", 3)
-  expect not tab.is_visible(notice)
+  expect not tab.is_visible(failed_save_notice)
   reload(tab)
   expect tally(tab) == ["2/4", "1", "3"] and tab.attribute("Sound", "aria-pressed") == "false"
-}
-
-// Plays town 1 from its start. Each release over par costs a star.
-fn finish(tab: BrowserTab, earned: Int) {
-  if tab.is_enabled("Start over") { tab.click("Start over") }
-  wasted = if earned == 2 { "a shift+a " } else { "" }
-  for key in "a a a shift+a {wasted}b shift+b a a shift+a".split(' ') { tab.press(key) }
-  expect becomes_true(30s, () => tab.count(css(".finish")) == 1)
 }
 
 // Wherever stars show, they have a warning exactly when a reload would leave fewer.
@@ -94,13 +87,17 @@ test "however saves fail, stars have a warning just when they would be lost" {
     for it in [tab, other] { it.set_storage_full(is_full) }
     step = steps[rng.below(steps.size)]
     match step {
-      :finish(earned) => finish(tab, earned)
-      :finish_in_other_tab(earned) => finish(other, earned)
+      :finish(earned) | :finish_in_other_tab(earned) => {
+        finisher = if step is :finish(_) { tab } else { other }
+        if finisher.is_enabled("Start over") { finisher.click("Start over") }
+        finish_first_town(finisher, is_one_over: earned == 2, is_hurried: true)
+        expect becomes_true(30s, () => finisher.count(css(".finish")) == 1)
+      }
       :pour => {
         if tab.is_enabled("Start over") { tab.click("Start over") }
         tab.press("a")
       }
-      :dismiss => if tab.is_visible(notice) { tab.click("Dismiss") }
+      :dismiss => if tab.is_visible(failed_save_notice) { tab.click("Dismiss") }
       :visit => for town in [2, 1] { choose_town(tab, town) }
       :reload => reload(tab)
     }
@@ -123,7 +120,7 @@ test "whatever couldn't be saved, the next change to the game saves it and ends 
   key = each("a", "shift+a", "u", "r")
   tab = open_town(1)
   tab.set_frame_rate(1)
-  for before in ["a", "a", "a", "shift+a", "a"] { tab.press(before) }
+  press_keys(tab, "a a a shift+a a")
 
   // The sound is on just while Sound is pressed, since the simulated browser has no audio.
   tab.set_storage_full(true)
@@ -132,10 +129,10 @@ test "whatever couldn't be saved, the next change to the game saves it and ends 
     tab.click(control)
   }
 
-  expect tab.is_visible(notice)
+  expect tab.is_visible(failed_save_notice)
   tab.set_storage_full(false)
   tab.press(key)
-  expect not tab.is_visible(notice)
+  expect not tab.is_visible(failed_save_notice)
   wait(10s)
   shown = (figures(tab), tab.attribute("Sound", "aria-pressed"))
   reload(tab)
