@@ -1,6 +1,6 @@
 // Looking ahead.
 import test_tabs { BrowserTab, css, wait }
-import ./playing {
+import ../helpers {
   choose_town, figures, finish_first_town, guide, ledger, open_town, press_keys, preview, send,
   tally,
 }

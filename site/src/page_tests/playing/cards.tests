@@ -1,6 +1,6 @@
 // Seeing who boards next.
 import test_tabs { BrowserTab, css }
-import ./playing { choose_line, open_town, send }
+import ../helpers { choose_line, open_town, send }
 
 with test_tabs
 

@@ -1,7 +1,7 @@
 // Finishing towns, moving between them, and coming back later.
 import random
 import test_tabs { BrowserTab, css, open_tab, wait }
-import ./playing { figures, finish_first_town, gauges, ledger, open_town, send, tally, town_name }
+import ../helpers { figures, finish_first_town, gauges, ledger, open_town, send, tally, town_name }
 
 with test_tabs
 

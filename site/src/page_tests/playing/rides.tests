@@ -1,6 +1,6 @@
 // What waits for the picture, and what doesn't.
 import test_tabs { css, wait }
-import ./playing { dead_end_warning, guide, open_town, press_keys, preview, reload, send, tally }
+import ../helpers { dead_end_warning, guide, open_town, press_keys, preview, reload, send, tally }
 
 with test_tabs
 

@@ -1,6 +1,6 @@
 // Pressing keys while "Laying the tracks…" shows.
 import test_tabs { BrowserTab, css, wait }
-import ./playing {
+import ../helpers {
   choose_town, goal, guide, ledger, open_town, press_keys, preview, send, stored, tally,
 }
 

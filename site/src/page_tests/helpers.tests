@@ -1,7 +1,7 @@
 // The sentences, steps and questions that the page's tests share.
 import json
 import test_tabs { BrowserTab, css, open_blank_tab, wait }
-import ./coast/logbook { Logbook }
+import ../coast/logbook { Logbook }
 
 pub const goal = "Get each rider to the terrace whose number they wear."
 pub const dead_end_warning = "Not everyone can get home from here."

@@ -1,6 +1,6 @@
 // Calling a release back. Town 42 starts with 4, 5, 4 and 8 buckets, from the Market up.
 import test_tabs { BrowserTab, css, wait }
-import ./playing {
+import ../helpers {
   dead_end_warning, figures, finish_first_town, gauges, guide, ledger, open_town, preview, reload,
   send, stars, stored, tally,
 }

@@ -1,11 +1,11 @@
 // Playing on after a save has failed.
 import random
 import test_tabs
-import ./playing {
+import ../../rules/town { Move }
+import ../helpers {
   choose_town, failed_save_notice, finish_first_town, ledger, open_town, reload, send, stars,
   stored, tally,
 }
-import ./rules/town { Move }
 
 with test_tabs
 

@@ -1,7 +1,7 @@
 // Town 1 has six buckets at the Gardens. Two riders at the Market and one at the Quay are going
 // there, and one is going from the Market down to the Quay. Line A is the upper line.
 import test_tabs { BrowserTab, css, open_tab, wait }
-import ./playing { dead_end_warning, gauges, guide, ledger, open_town, press_keys, send, tally }
+import ../helpers { dead_end_warning, gauges, guide, ledger, open_town, press_keys, send, tally }
 
 with test_tabs
 

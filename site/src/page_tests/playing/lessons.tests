@@ -1,6 +1,6 @@
 // What the strip teaches in the first towns.
 import test_tabs
-import ./playing { goal, guide, ledger, open_town, press_keys, reload, send, tally }
+import ../helpers { goal, guide, ledger, open_town, press_keys, reload, send, tally }
 
 with test_tabs
 

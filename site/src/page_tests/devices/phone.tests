@@ -1,6 +1,6 @@
 // Playing at 390 by 700, where one card shows at a time.
 import test_tabs { BrowserTab, css }
-import ./playing { choose_line, choose_town, guide, open_town, press_keys, preview, send, tally }
+import ../helpers { choose_line, choose_town, guide, open_town, press_keys, preview, send, tally }
 
 with test_tabs
 

@@ -1,6 +1,6 @@
 // The second click of a double click, when the first has changed what's under the pointer.
 import test_tabs { BrowserTab, css, wait }
-import ./playing { finish_first_town, goal, guide, open_town, send, tally }
+import ../helpers { finish_first_town, goal, guide, open_town, send, tally }
 
 with test_tabs
 

@@ -1,7 +1,7 @@
 // What the page says of work that it couldn't save.
 import random
 import test_tabs { BrowserTab, becomes_true, css, open_tab, wait }
-import ./playing {
+import ../helpers {
   choose_town, failed_save_notice, figures, finish_first_town, open_town, press_keys, reload, send,
   stars, stored, tally,
 }

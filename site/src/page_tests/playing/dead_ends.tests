@@ -1,6 +1,6 @@
 // Naming and marking what's to blame for a dead end.
 import test_tabs { css, wait }
-import ./playing { dead_end_warning, guide, open_town, reload, send }
+import ../helpers { dead_end_warning, guide, open_town, reload, send }
 
 with test_tabs
 

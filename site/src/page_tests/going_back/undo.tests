@@ -1,7 +1,7 @@
 // Taking back Start over.
 import random
 import test_tabs { BrowserTab, wait }
-import ./playing {
+import ../helpers {
   choose_town, finish_first_town, guide, ledger, open_town, reload, send, stored, tally,
 }
 

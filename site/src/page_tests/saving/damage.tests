@@ -2,11 +2,11 @@
 import json
 import random
 import test_tabs { BrowserTab, wait }
-import ./coast/logbook { Logbook, Score }
-import ./playing {
+import ../../coast/logbook { Logbook, Score }
+import ../../rules/town { Move }
+import ../helpers {
   choose_town, damage_notice, ledger, open_town, reload, send, stars, stored, tally,
 }
-import ./rules/town { Move }
 
 with test_tabs
 

@@ -1,9 +1,9 @@
 // Playing by keyboard, by screen reader and on a phone.
 import random
 import test_tabs { BrowserTab, css, wait }
-import ./coast/generator { generate }
-import ./playing { guide, ledger, open_town, press_keys, preview, send, tally }
-import ./rules/town { Move, in_cars, in_cisterns }
+import ../../coast/generator { generate }
+import ../../rules/town { Move, in_cars, in_cisterns }
+import ../helpers { guide, ledger, open_town, press_keys, preview, send, tally }
 
 with test_tabs
 
