@@ -5,7 +5,7 @@ import test_tabs { BrowserTab, wait }
 import ../../coast/logbook { Logbook, Score }
 import ../../rules/town { Move }
 import ../helpers {
-  choose_town, damage_notice, ledger, open_town, reload, send, stars, stored, tally,
+  choose_town, damage_notice, ledger, open_town, reload, send, stars, stored, tally, town_name,
 }
 
 with test_tabs
@@ -96,6 +96,22 @@ test "each unreadable text gets a copy of its own, but a refused game replaces t
 
   for text in ["third", "second"] { dismiss_after_saving(tab, text) }
   expect copies(tab) == [Text(refused), "second", "third"]
+}
+
+test "a saved game that the rules refuse is dropped" {
+  tab = open_town(1)
+  tab.click("Line A, bucket 1")
+  saved = tab.stored(:local, "water-trams") else panic("nothing was saved")
+  tab.store(:local, "water-trams", saved.replace("fill", each("release", "nonsense")))
+  tab.reload()
+  expect town_name(tab) == "Polperrin" and ledger(tab) == ["6", "0", "0"]
+}
+
+test "a game in play outlasts its logbook being erased or spoiled" {
+  tab = open_town(1)
+  send(tab, "A", 3)
+  tab.store(:local, "water-trams", each(none, "nonsense"))
+  expect tally(tab) == ["2/4", "1", "3"]
 }
 
 test "a game in play outlasts damage to its entry, and another tab's save after that" {

@@ -1,10 +1,16 @@
-// Pressing keys while "Laying the tracks…" shows.
-import test_tabs { BrowserTab, css, wait }
+// Which town opens, and what keys do while "Laying the tracks…" shows.
+import test_tabs { BrowserTab, css, open_tab, wait }
 import ../helpers {
-  choose_town, goal, guide, ledger, open_town, press_keys, preview, send, stored, tally,
+  choose_town, goal, guide, ledger, open_town, press_keys, preview, send, stored, tally, town_name,
 }
 
 with test_tabs
+
+test "an address that names no town opens the last one visited" {
+  _ = open_town(3)
+  tab = open_tab(each("/", "/?town=0", "/?town=1000", "/?town=pier"))
+  expect town_name(tab) == "Little Pencombe" and tab.address() == "/?town=3"
+}
 
 fn press_while_loading(tab: BrowserTab, town: Int, keys: Str) {
   tab.click("Towns")
