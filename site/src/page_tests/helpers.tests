@@ -1,4 +1,8 @@
 // The sentences, steps and questions that the page's tests share.
+//
+// Most of them play town 1, which has six buckets at the Gardens. Two riders at the Market and one
+// at the Quay are going there, and one is going from the Market down to the Quay. Line A is the
+// upper line.
 import json
 import test_tabs { BrowserTab, css, open_blank_tab, wait }
 import ../coast/logbook { Logbook }
@@ -61,6 +65,11 @@ pub fn finish_first_town(tab: BrowserTab, is_one_over: Bool = false, is_hurried:
       send(tab, letter, buckets)
     }
   }
+}
+
+// Plays town 1 from its start. That leaves one bucket at the top, and the last rider needs two.
+pub fn reach_dead_end(tab: BrowserTab) {
+  for buckets in [3, 2] { send(tab, "A", buckets) }
 }
 
 pub fn town_name(tab: BrowserTab) -> Text {

@@ -1,6 +1,8 @@
 // Playing at 390 by 700, where one card shows at a time.
 import test_tabs { BrowserTab, css }
-import ../helpers { choose_line, choose_town, guide, open_town, press_keys, preview, send, tally }
+import ../helpers {
+  choose_line, choose_town, guide, open_town, press_keys, preview, reach_dead_end, send, tally,
+}
 
 with test_tabs
 
@@ -112,7 +114,7 @@ test "a culprit's tab is marked, since its card may be hidden" {
 test "the four tools fit a touch screen of any size, with Rewind among them" {
   set_time_limit(120s)
   tab = open_town(1, is_phone: true)
-  for buckets in [3, 2] { send(tab, "A", buckets) }
+  reach_dead_end(tab)
   expect tab.is_visible("Rewind")
   for (width, height) in [(320, 568), (375, 667), (430, 932), (560, 320), (840, 390), (1024, 768)] {
     tab.resize(width, height)

@@ -1,11 +1,32 @@
-// Taking back Start over.
+// Undo and Start over, and taking Start over back.
 import random
 import test_tabs { BrowserTab, wait }
 import ../helpers {
-  choose_town, finish_first_town, guide, ledger, open_town, reload, send, stored, tally,
+  choose_town, finish_first_town, gauges, guide, ledger, open_town, reload, send, stored, tally,
 }
 
 with test_tabs
+
+test "Undo takes back the pouring, then the turn before, even in the middle of a ride" {
+  tab = open_town(1)
+  expect tab.is_disabled("Undo") and tab.is_disabled("Start over")
+  tab.click("Line A, bucket 3")
+  tab.click("Release line A")
+  tab.click("Line B, bucket 2")
+  tab.click("Undo")
+  expect gauges(tab) == ["3/4", "3/8"] and tally(tab) == ["2/4", "1", "3"]
+  tab.click("Undo")
+  wait(1s)
+  expect gauges(tab) == ["0/4", "6/8"] and tally(tab) == ["0/4", "0", "3"]
+}
+
+test "Start over goes back to the beginning" {
+  tab = open_town(1)
+  send(tab, "A", 3)
+  send(tab, "B", 1)
+  tab.click("Start over")
+  expect ledger(tab) == ["6", "0", "0"] and tally(tab) == ["0/4", "0", "3"]
+}
 
 test "Undo brings back the whole game after Start over, saves it, and then goes on as usual" {
   tab = open_town(1)

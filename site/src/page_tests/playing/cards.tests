@@ -1,8 +1,31 @@
-// Seeing who boards next.
+// What the cards and the queues show.
 import test_tabs { BrowserTab, css }
-import ../helpers { choose_line, open_town, send }
+import ../helpers { choose_line, ledger, open_town, send }
 
 with test_tabs
+
+test "a porter weighs two, and takes two cells on the card" {
+  tab = open_town(19)
+  expect tab.texts(css("#card-2 .weight")) == ["2", "0"]
+  expect tab.texts(css("#card-2 .passenger")) == ["3"]
+  expect tab.texts(css(".passenger.porter")) == ["3", "5"]
+}
+
+test "the count of buckets takes in every line of a large town" {
+  tab = open_town(19)
+  for letter in ["A", "B", "C", "D", "E", "F"] { tab.click("Line {letter}, bucket 1") }
+  expect ledger(tab) == ["8", "6", "0"]
+}
+
+test "a card shows its cistern, and each car's free seats, of which a porter takes one" {
+  set_time_limit(120s)
+  tab = open_town(42)
+  expect tab.texts(css("#card-4 .supplies span"))
+    == ["Gardens cistern: 5 of 5", "Free seats: 2 above, 3 below"]
+  for control in ["Line E, bucket 2", "Release line B"] { tab.click(control) }
+  expect tab.texts(css("#card-4 .supplies span"))
+    == ["Gardens cistern: 3 of 5", "Free seats: 0 above, 3 below"]
+}
 
 // A queue's riders, as a screen reader names them.
 fn queue(tab: BrowserTab, terrace: Str) -> List<Text> {

@@ -1,8 +1,8 @@
 // Looking ahead.
 import test_tabs { BrowserTab, css, wait }
 import ../helpers {
-  choose_town, figures, finish_first_town, guide, ledger, open_town, press_keys, preview, send,
-  tally,
+  choose_town, figures, finish_first_town, guide, ledger, open_town, press_keys, preview,
+  reach_dead_end, send, tally,
 }
 
 with test_tabs
@@ -112,7 +112,7 @@ test "a preview works in a dead end, and closes in each of the ways that it shou
   set_time_limit(120s)
   tab = open_town(1)
   tab.set_frame_rate(4)
-  for buckets in [3, 2] { send(tab, "A", buckets) }
+  reach_dead_end(tab)
   for control in ["Line A, bucket 1", "Preview line B"] { tab.click(control) }
   expect preview(tab)[0] == "Add 1 bucket. It sends 1 to the sea."
   match Closer.all[each(0..Closer.all.size)] {

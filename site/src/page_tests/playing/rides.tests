@@ -1,8 +1,52 @@
-// What waits for the picture, and what doesn't.
-import test_tabs { css, wait }
-import ../helpers { dead_end_warning, guide, open_town, press_keys, preview, reload, send, tally }
+// How the picture plays a move, what waits for it, and what doesn't.
+import test_tabs { BrowserTab, css, wait }
+import ../helpers {
+  dead_end_warning, gauges, guide, open_town, press_keys, preview, reload, send, tally,
+}
 
 with test_tabs
+
+test "the water leaves the car only once it's down, and a light comes on as a rider gets home" {
+  tab = open_town(1)
+  tab.click("Line A, bucket 3")
+  wait(2s)
+  tab.click("Release line A")
+  wait(1s)
+  expect gauges(tab) == ["0/4", "3/8"] and tab.count(css(".stream")) == 0
+  wait(1s)
+  expect tab.count(css(".stream")) == 1 and tab.count(css(".house.lit")) == 0
+  wait(1s)
+  expect gauges(tab) == ["3/4", "3/8"] and tab.count(css(".stream")) == 0
+  expect tab.count(css(".house.lit")) == 2 and tab.count(css("#terrace-2 .house.lit")) == 2
+}
+
+test "someone who prefers less motion sees the result at once" {
+  tab = open_town(1)
+  tab.set_reduced_motion(true)
+  tab.click("Line A, bucket 3")
+  tab.click("Release line A")
+  expect gauges(tab) == ["3/4", "3/8"]
+}
+
+fn place_of(tab: BrowserTab, selector: Str) -> Text? { tab.attribute(css(selector), "transform") }
+
+// The Gardens are at y = 150 and the Market at 300. Line A's tank is 46 wide, and holds four
+// buckets.
+test "the picture shows the water in the upper car, and the cars changing ends" {
+  tab = open_town(1)
+  tab.click("Line A, bucket 3")
+  wait(2s)
+  expect tab.attribute(css("#line-0 .car.upper .ballast"), "width") == "34.5"
+  expect tab.attribute(css("#line-0 .car:not(.upper) .ballast"), "width") == "0"
+  expect tab.attribute(css("#terrace-2 .water"), "height") == "33"
+  expect tab.texts(css(".wheel.ready")) == ["A"]
+  expect place_of(tab, "#line-0 .car.upper") == "translate(386.0 150.0)"
+
+  send(tab, "A", 0)
+  expect place_of(tab, "#line-0 .car:not(.upper)") == "translate(362.0 300.0)"
+  expect place_of(tab, "#line-0 .car.upper") == "translate(446.0 150.0)"
+  expect tab.count(css(`.rider[opacity="0"]`)) == 2
+}
 
 test "the Home count, the warning, its marks and Rewind wait for the ride" {
   set_time_limit(120s)
