@@ -1,8 +1,8 @@
-import random
 import ../rules/riders { Rider, carry, load }
 import ../rules/samples { hamlet, lower, upper }
 import ../rules/town { Cistern }
 import ./plan { solve }
+import ./random_towns { poor, random_town }
 
 test "a dead end is blamed on the water only if more of it would help" {
   expect culprit_of(hamlet([(0, 1)], water: 1)) == :water(1)
@@ -90,41 +90,11 @@ fn culprit_by_trying_everything(town: Town) -> Culprit? {
   :tanks(try best)
 }
 
-// It has little water and small tanks, and is a few moves into play.
-fn poor_town(seed: Int) -> Town {
-  var rng = random.new(seed)
-  var cisterns: List<Cistern> = [Cistern { capacity: 0 }], lines = List<Line>()
-  for top in 1..=4 {
-    capacity = rng.between(1, 3)
-    cisterns.push(Cistern { capacity, water: rng.between(0, capacity) })
-    lines.push(Line { bottom: top - 1, top, seats: 2, tank: rng.between(2, 4) })
-  }
-
-  for bottom in rng.sample([0, 1, 2], 2) {
-    lines.push(Line { bottom, top: bottom + 2, seats: 2, tank: rng.between(2, 3) })
-  }
-
-  highest = rng.between(2, 5)
-  riders = List.filled_by(5, i => Rider {
-    at: rng.below(highest),
-    home: rng.below(highest),
-    weight: 1 + i % 2,
-  })
-
-  var town = Town(cisterns, lines, riders)
-  for _ in 0..rng.below(40) {
-    line = rng.below(lines.size)
-    _ = town.make(if rng.chance(0.6) { :fill(line) } else { :release(line) })
-  }
-
-  town
-}
-
 test "the culprit is the one that trying every move finds" {
   set_time_limit(120s)
   var found = List<Culprit>()
   for seed in 0..400 {
-    town = poor_town(seed)
+    town = random_town(poor, seed)
     if solve(town) is not none { continue }
     culprit = culprit_of(town) else panic("there's no culprit")
     expect (seed, some(culprit)) == (seed, culprit_by_trying_everything(town))

@@ -1,9 +1,8 @@
-import random
 import ../coast/generator { generate }
-import ../rules/line { Line }
 import ../rules/riders { Rider }
 import ../rules/samples { hamlet, lower, upper }
 import ../rules/town { Cistern }
+import ./random_towns { cramped, far_coast, random_town }
 
 test "the plan sends down more than the first descent needs, if the second needs it" {
   plan = solve(hamlet([(2, 1), (0, 1)])) else panic("there's no plan")
@@ -52,35 +51,11 @@ fn fewest_by_trying_everything(start: Town) -> Int? {
   none
 }
 
-fn make_random_move(edit town: Town, edit rng: random.Rng) {
-  line = rng.below(town.lines.size)
-  _ = town.make(if rng.chance(0.7) { :fill(line) } else { :release(line) })
-}
-
-// Its cisterns are small, so that spilling and parking matter, and it's a few moves into play.
-fn cramped_town(seed: Int) -> Town {
-  var rng = random.new(seed)
-  var cisterns: List<Cistern> = [Cistern { capacity: 0 }], lines = List<Line>()
-  for top in 1..=3 {
-    capacity = rng.between(1, if top == 3 { 6 } else { 2 })
-    cisterns.push(Cistern { capacity, water: rng.between(capacity / 2, capacity) })
-    lines.push(Line { bottom: top - 1, top, seats: 2, tank: rng.between(2, 3) })
-  }
-
-  bottom = rng.below(2)
-  lines.push(Line { bottom, top: bottom + 2, seats: 1, tank: rng.between(1, 3) })
-  riders = List.filled_by(4, _ => Rider { at: rng.below(4), home: rng.below(4) })
-
-  var town = Town(cisterns, lines, riders)
-  for _ in 0..rng.below(8) { make_random_move(edit town, edit rng) }
-  town
-}
-
 test "the search agrees with trying every move" {
   set_time_limit(120s)
   var solved = 0
   for seed in 0..400 {
-    town = cramped_town(seed)
+    town = random_town(cramped, seed)
     fewest = solve(town).map(plan => Int(plan.turns.size))
     expect (seed, fewest) == (seed, fewest_by_trying_everything(town))
     if fewest is not none { solved += 1 }
@@ -96,32 +71,11 @@ test "trying every move can't beat the par of a real town" {
   expect fewest_by_trying_everything(puzzle.start) == puzzle.par
 }
 
-// It has the Far Coast's five terraces, two expresses and two porters, but small cisterns and
-// tanks.
-fn cramped_far_town(seed: Int) -> Town {
-  var rng = random.new(seed)
-  var cisterns: List<Cistern> = [Cistern { capacity: 0 }], lines = List<Line>()
-  for top in 1..=4 {
-    capacity = rng.between(1, if top == 4 { 5 } else { 2 })
-    cisterns.push(Cistern { capacity, water: rng.between(capacity / 2, capacity) })
-    lines.push(Line { bottom: top - 1, top, seats: rng.between(1, 3), tank: rng.between(2, 4) })
-  }
-
-  for bottom in rng.sample([0, 1, 2], 2) {
-    lines.push(Line { bottom, top: bottom + 2, seats: rng.between(1, 2), tank: rng.between(2, 3) })
-  }
-
-  riders = List.filled_by(5, i => Rider { at: rng.below(5), home: rng.below(5), weight: 1 + i % 2 })
-  var town = Town(cisterns, lines, riders)
-  for _ in 0..rng.below(8) { make_random_move(edit town, edit rng) }
-  town
-}
-
 test "the search agrees with trying every move, with two expresses and two porters" {
   set_time_limit(120s)
   var solved = 0
   for seed in 0..100 {
-    town = cramped_far_town(seed)
+    town = random_town(far_coast, seed)
     fewest = solve(town).map(plan => Int(plan.turns.size))
     expect (seed, fewest) == (seed, fewest_by_trying_everything(town))
     if fewest is not none { solved += 1 }
