@@ -142,7 +142,7 @@ fn play_carelessly(edit rng: Rng, take start: Town) -> Town {
 // Releases a pair with just enough water, and up to `extra` buckets more.
 fn sent(before: Town, line: Size, extra: Int) -> Town? {
   var town = before
-  while town.refusal(:release(line)) is not none {
+  while not town.would_move(line) {
     if not town.make(:fill(line)) { return none }
   }
 

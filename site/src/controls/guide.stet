@@ -24,7 +24,7 @@ pub view Guide(town: Town, number: Int) {
         <strong>{advice}</strong>
         " {count_to_finish(town.releases, plan.turns.size)}"
       } else {
-        {lesson(number, town.releases, town.refusal(:release(0)) is none)}
+        {lesson(number, town.releases, town.would_move(0))}
       }
     </p>
     <div class="tools" on.mount={late_presses.drop_those_from_rewinding(element)}>

@@ -16,7 +16,7 @@ import ./words { forecast }
 pub view LineCard(town: Town, index: Size) {
   live line = town.lines[index]
   live letter = line_letter(index)
-  live is_ready = town.refusal(:release(index)) is none
+  live is_ready = town.would_move(index)
   live cells = max(town.upper_weight(index) - @line.water + @line.tank, town.lower_weight(index))
   live is_culprit = blames_line(dead_end.culprit, index)
   live is_hinted = hint.line == index

@@ -44,7 +44,7 @@ view TabbedCard(town: Town) {
       line = town.lines[index]
       <b
         class.express={line.is_express()}
-        class.ready={town.refusal(:release(index)) is none}
+        class.ready={town.would_move(index)}
         class.previewed={selection.previewed == index}
       >
         {line_letter(index)}

@@ -6,7 +6,7 @@ import ./words { describe_rider }
 pub view Passenger(rider: Rider, looks: Int) {
   <svg
     class="passenger"
-    class.porter={rider.weight > 1}
+    class.porter={rider.is_porter()}
     viewBox="-12 -38 24 36"
     role="img"
     aria-label={describe_rider(rider)}

@@ -24,9 +24,7 @@ pub fn explain_refusal(town: Town, move: Move) -> Text? {
 
 // What releasing a line would do now, in the few words that fit on its button.
 pub fn forecast(town: Town, line: Size) -> Text {
-  after = town.after([:release(line)])
-    else return "needs {town.lower_weight(line) - town.upper_weight(line) + 1} more"
-
+  after = town.after([:release(line)]) else return "needs {town.shortfall(line)} more"
   if after.sea > town.sea { "{after.sea - town.sea} to the sea" } else { "ready" }
 }
 
@@ -92,7 +90,7 @@ pub fn describe_terrace(town: Town, terrace: Size) -> Text {
 }
 
 pub fn kind_of(rider: Rider) -> Text {
-  if rider.weight > 1 { "porter" } else { "rider" }
+  if rider.is_porter() { "porter" } else { "rider" }
 }
 
 pub fn describe_rider(rider: Rider) -> Text {

@@ -5,9 +5,9 @@ import ../rules/riders { Rider }
 pub view Figure(rider: Rider, looks: Int, is_barrel_down: Bool = false) {
   <g
     class="terrace-{rider.home} skin-{looks % 3}"
-    class.unloaded={is_barrel_down and rider.weight > 1}
+    class.unloaded={is_barrel_down and rider.is_porter()}
   >
-    if rider.weight > 1 {
+    if rider.is_porter() {
       <path class="barrel" d="M-9-47h18q4 6.5 0 13h-18q-4-6.5 0-13zM-4-47v13M4-47v13"/>
     }
     <path class="legs" d="M-4-5v4M4-5v4"/>

@@ -32,7 +32,7 @@ pub view Ghosts(layout: Layout, outcome: Outcome) {
 
   <g class="ghosts">
     for terrace in [@line.top, @line.bottom] {
-      is_left = (terrace == @line.top) == @line.is_left_car_up
+      is_left = @line.is_left_car_at(terrace)
       <rect
         class="outline berth"
         transform={layout.berth(outcome.line, @line, terrace, is_left).translation()}

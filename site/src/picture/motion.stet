@@ -41,7 +41,7 @@ fn Motion.on_arrival(self, start: Pose, end: Pose, index: Size) -> Pose {
   pose.pairs[index].right.at = to.right.at
   for i, rider in @before.riders {
     if rider.aboard != index { continue }
-    is_left = (rider.at == line.top) == line.is_left_car_up
+    is_left = line.is_left_car_at(rider.at)
     (was, now) = if is_left { (from.left.at, to.left.at) } else { (from.right.at, to.right.at) }
     pose.riders[i].at = Point { x: start.riders[i].at.x + now.x - was.x, y: now.y }
   }

@@ -49,7 +49,7 @@ fn standing_rider(layout: Layout, town: Town, index: Size) -> RiderPose {
   }
 
   line = town.lines[aboard]
-  car = layout.berth(aboard, line, rider.at, (rider.at == line.top) == line.is_left_car_up)
+  car = layout.berth(aboard, line, rider.at, line.is_left_car_at(rider.at))
   RiderPose {
     at: Point { ..car, x: car.x + (F64(place) - F64(line.seats - 1) / 2.0) * seat_width },
   }

@@ -112,7 +112,7 @@ view Tramway(
       index={index}
       line={@line}
       pair={pair}
-      is_ready={town.refusal(:release(index)) is none}
+      is_ready={town.would_move(index)}
       on.click={on.move(:release(index))}
     />
     if is_culprit {

@@ -14,6 +14,11 @@ pub data Line {
 // An express passes at least one terrace without stopping.
 pub fn Line.is_express(self) -> Bool { @top - @bottom > 1 }
 
+// Whether it's the left car that stands at this end. If not, it's the right one.
+pub fn Line.is_left_car_at(self, terrace: Size) -> Bool {
+  if terrace == @top { @is_left_car_up } else { not @is_left_car_up }
+}
+
 // Where the car that stands at this end will arrive.
 pub fn Line.other_end(self, terrace: Size) -> Size {
   claim if terrace == @top or terrace == @bottom { result + terrace == @top + @bottom }

@@ -1,5 +1,5 @@
 // Looking one release ahead. A preview is played by the real rules, on a copy of the town.
-import ./riders { Rider, load, queue_at }
+import ./riders { Rider, queue_at }
 import ./town { Move, Town }
 
 // Where a rider is, at their terrace. The front of a queue is place 1.
@@ -25,17 +25,6 @@ pub type Preview =
   | tank_too_small(need: Int, tank: Size)
   | cistern_short(missing: Int, level: Size)
 
-// The fewest buckets in all that would move a line.
-pub fn need_of(town: Town, line: Size) -> Int {
-  require line < town.lines.size
-  spec above = load(town.riders, line, town.lines[line].top)
-  spec below = load(town.riders, line, town.lines[line].bottom)
-  claim result >= 0 and above + result > below
-  claim result == 0 or above + result - 1 <= below
-
-  max(0, town.lower_weight(line) - load(town.riders, line, town.lines[line].top) + 1)
-}
-
 spec fn is_in_spot(riders: [Rider], index: Size, spot: Spot) -> Bool {
   index < riders.size and match spot {
     :home => riders[index].at == riders[index].home
@@ -55,13 +44,12 @@ spec fn are_journeys(before: [Rider], after: [Rider], journeys: [Journey]) -> Bo
 spec fn are_need_changes(before: Town, after: Town, changes: [NeedChange]) -> Bool {
   after.lines.size == before.lines.size
     and (every line in 0..before.lines.size {
-      (need_of(before, line) != need_of(after, line))
-        == any change in changes { change.line == line }
+      (before.need(line) != after.need(line)) == any change in changes { change.line == line }
     })
     and every change in changes {
       change.line < before.lines.size
-        and change.was == need_of(before, change.line)
-        and change.now == need_of(after, change.line)
+        and change.was == before.need(change.line)
+        and change.now == after.need(change.line)
     }
 }
 
@@ -73,7 +61,7 @@ fn turn_of(line: Size, buckets: Size) -> List<Move> {
 pub fn preview_of(town: Town, index: Size) -> Preview {
   require index < town.lines.size
   spec pair = town.lines[index]
-  spec wanted = need_of(town, index)
+  spec wanted = town.need(index)
   spec beside = town.cisterns[pair.top].water
 
   // It adds the fewest buckets that would do, and gives a reason only if they can't be added.
@@ -100,8 +88,8 @@ pub fn preview_of(town: Town, index: Size) -> Preview {
   }
 
   line = town.lines[index]
-  (need, level) = (need_of(town, index), town.cisterns[line.top].water)
-  added = max(0, need - line.water)
+  (need, level) = (town.need(index), town.cisterns[line.top].water)
+  added = town.shortfall(index)
   if need > line.tank { return :tank_too_small(need, line.tank) }
   if added > level { return :cistern_short(added, level) }
 
@@ -144,7 +132,7 @@ fn needs_between(before: Town, after: Town) -> List<NeedChange> {
 
   var changes = List<NeedChange>()
   for line in 0..before.lines.size {
-    (was, now) = (need_of(before, line), need_of(after, line))
+    (was, now) = (before.need(line), after.need(line))
     if was != now { changes.push(NeedChange { line, was, now }) }
   }
 

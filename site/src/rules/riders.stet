@@ -8,6 +8,8 @@ pub type Weight = Int where 1 <= it <= 2
 
 pub fn Rider.is_home(self) -> Bool { @at == @home }
 
+pub fn Rider.is_porter(self) -> Bool { @weight > 1 }
+
 pub fn Rider.is_in_car(self, line: Int, terrace: Int) -> Bool { @aboard == line and @at == terrace }
 
 // The weight of the riders in the car that a line has at this terrace.
@@ -15,6 +17,13 @@ pub fn load(riders: [Rider], line: Int, terrace: Int) -> Int {
   claim result == riders.filter(r => r.at == terrace and r.aboard == line).sum(r => r.weight)
 
   riders.sum(rider => if rider.is_in_car(line, terrace) { rider.weight } else { 0 })
+}
+
+// The fewest buckets in all that would move a line.
+pub fn need_of(lines: [Line], riders: [Rider], line: Size) -> Int {
+  require line < lines.size
+
+  max(0, load(riders, line, lines[line].bottom) - load(riders, line, lines[line].top) + 1)
 }
 
 pub fn head_count(riders: [Rider], line: Int, terrace: Int) -> Int {

@@ -2,7 +2,7 @@
 import json { Json }
 import ./line { Line }
 import ./riders {
-  Rider, are_well_seated, board, carry, have_boarded, is_nobody_left_out, load, set_down,
+  Rider, are_well_seated, board, carry, have_boarded, is_nobody_left_out, load, need_of, set_down,
 }
 
 pub data Cistern { capacity: Size, water: Size = 0 } where water <= capacity
@@ -74,6 +74,27 @@ pub fn Town.upper_weight(self, line: Size) -> Int {
 }
 
 pub fn Town.lower_weight(self, line: Size) -> Int { load(@riders, line, @lines[line].bottom) }
+
+pub fn Town.need(self, line: Size) -> Int {
+  require line < @lines.size
+  spec above = load(@riders, line, @lines[line].top)
+  spec below = load(@riders, line, @lines[line].bottom)
+  claim result >= 0 and above + result > below
+  claim result == 0 or above + result - 1 <= below
+
+  need_of(@lines, @riders, line)
+}
+
+// How many more buckets a line would have to be given, to move.
+pub fn Town.shortfall(self, line: Size) -> Size {
+  require line < @lines.size
+  claim (result == 0) == @would_move(line)
+
+  max(0, @need(line) - @lines[line].water)
+}
+
+// Whether a line would move, if it were released now.
+pub fn Town.would_move(self, line: Size) -> Bool { @refusal(:release(line)) is none }
 
 // All the water from this terrace upward, in cisterns and in cars.
 pub spec fn Town.water_from(self, terrace: Size) -> Int {

@@ -3,7 +3,7 @@
 // water.
 import ../rules/line { Line }
 import ../rules/riders {
-  Rider, are_well_seated, carry, distance_left, have_boarded, is_nobody_left_out, load, set_down,
+  Rider, are_well_seated, carry, distance_left, have_boarded, is_nobody_left_out, need_of, set_down,
 }
 import ../rules/town { Town }
 
@@ -119,7 +119,7 @@ fn Timetable.visit(edit self, lines: [Line], riders: List<Rider>) -> Size {
       ballast(lines, riders, done) > lines[done].tank or any run in runs { run.line == done }
     }
 
-    need = max(0, load(riders, index, line.bottom) - load(riders, index, line.top) + 1)
+    need = need_of(lines, riders, index)
     prove need == ballast(lines, riders, index)
     if need > line.tank { continue }
     var moved = copy riders
