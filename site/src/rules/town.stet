@@ -96,6 +96,13 @@ pub fn Town.shortfall(self, line: Size) -> Size {
 // Whether a line would move, if it were released now.
 pub fn Town.would_move(self, line: Size) -> Bool { @refusal(:release(line)) is none }
 
+// The water in a terrace's cistern, and in the cars that stand beside it.
+pub spec fn Town.stock_at(self, terrace: Size) -> Int {
+  require terrace < @cisterns.size
+
+  @cisterns[terrace].water + @lines.sum(line => if line.top == terrace { line.water } else { 0 })
+}
+
 // All the water from this terrace upward, in cisterns and in cars.
 pub spec fn Town.water_from(self, terrace: Size) -> Int {
   @cisterns[terrace..].sum(cistern => cistern.water)

@@ -1,8 +1,8 @@
 // What's to blame for a dead end.
 import ../rules/line { Line }
 import ../rules/town { Town }
+import ./stocks { Position, Turn, flow, stocks_of, stores_of, water_range }
 import ./timetable { Stage, stages_of, stages_with_endless_tanks }
-import ./turns { is_saved_by_water }
 
 pub type Culprit = water(terrace: Size) | tanks(lines: List<Size>)
 
@@ -15,17 +15,49 @@ pub fn culprit_of(town: Town) -> Culprit? {
   stages = stages_of(town)
   if stages[0].fewest is none { return :tanks(try overloaded_lines(town)) }
   for terrace in 0..town.cisterns.size {
-    if is_saved_by_water(town, stages, terrace) { return :water(terrace) }
+    if would_endless_water_do(town, stages, terrace) { return :water(terrace) }
   }
 
   panic("the timetable and the search disagree about endless water")
+}
+
+// Whether everyone could get home, given endless water at `highest` and every terrace below it.
+// Any way will do, so this isn't steered. The endless stocks are kept at 0, so as not to tell
+// positions apart.
+fn would_endless_water_do(town: Town, stages: [Stage], highest: Size) -> Bool {
+  stores = stores_of(town)
+  var seen = Set<Position>()
+  var waiting: List<Position> = [Position { stage: 0, stocks: stocks_of(town) }]
+  while waiting.pop() is some(reached) {
+    var position = reached
+    position.stocks[..highest + 1].fill(0)
+    fewest = stages[position.stage].fewest else continue
+    if fewest == 0 { return true }
+    if seen.has(position) { continue }
+    for run in stages[position.stage].runs {
+      if town.lines[run.line].top <= highest {
+        waiting.push(Position { ..position, stage: run.next })
+        continue
+      }
+
+      (least, most) = water_range(town, stores, position.stocks, run)
+      for water in reverse least..most + 1 {
+        stocks = flow(town, stores, position.stocks, Turn { line: run.line, water })
+        waiting.push(Position { stage: run.next, stocks })
+      }
+    }
+
+    seen.add(position)
+  }
+
+  false
 }
 
 // One timetable serves for every set of lines, since a tank only decides which runs can be made.
 fn overloaded_lines(town: Town) -> List<Size>? {
   stages = stages_with_endless_tanks(town)
   sets_in_order(town.lines.size)
-    .first_where(endless => is_saved_by_tanks(town.lines, stages, endless))
+    .first_where(endless => would_endless_tanks_do(town.lines, stages, endless))
 }
 
 // Every set of the lines, the smallest first, and then alphabetically.
@@ -36,7 +68,7 @@ fn sets_in_order(lines: Size) -> List<List<Size>> {
 }
 
 // Whether everyone could get home, given endless water, and endless tanks on these lines.
-fn is_saved_by_tanks(lines: [Line], stages: [Stage], endless: [Size]) -> Bool {
+fn would_endless_tanks_do(lines: [Line], stages: [Stage], endless: [Size]) -> Bool {
   var is_seen = List.filled(stages.size, false), waiting: List<Size> = [0]
   while waiting.pop() is some(stage) {
     if stages[stage].fewest == 0 { return true }

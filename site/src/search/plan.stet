@@ -1,6 +1,7 @@
 // Turns the search's answer into the moves that a player would make, and checks them by the rules.
 import ../rules/town { Move, Town }
-import ./turns { Turn, shortest }
+import ./stocks { Turn }
+import ./turns { shortest }
 
 pub data Plan { moves: List<Move>, turns: List<Turn> }
 

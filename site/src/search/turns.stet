@@ -1,22 +1,12 @@
 // An A* search for the fewest releases that get everyone home.
-//
-// Pouring is free, so the water in a cistern and in the cars that stand beside it counts as one
-// stock. That includes the trick of parking water in a car, so that a cistern won't overflow.
 import ../rules/town { Move, Town }
-import ./pooled {
-  after_sending, can_finish, can_send, fewest_is_never_beaten, game_is_matched, stock_at, tanks_at,
+import ./proofs/pooled {
+  after_sending, can_finish, can_send, fewest_is_never_beaten, game_is_matched,
 }
+import ./stocks { Position, Store, Turn, are_stores_of, flow, stocks_of, stores_of, water_range }
 import ./timetable { Run, Stage, is_timetable, stages_of }
 
 part proofs/turns
-
-// One release, and the buckets that go down with it.
-pub data Turn { line: Size, water: Int }
-
-// What a terrace can hold.
-data Store { cistern: Int, tanks: Int }
-
-data Position { stage: Size, stocks: List<Int> }
 
 data Visit { position: Position, releases: Int, came_by: (Size, Turn)? }
 
@@ -139,86 +129,6 @@ fn Search.offer(edit self, take visit: Visit, rest: Int) {
   @best[visit.position] = visit.releases
   @frontier.push(visit.releases + rest, @visits.size)
   @visits.push(visit)
-}
-
-// Whether everyone could get home, given endless water at `highest` and every terrace below it.
-// Any way will do, so this isn't steered. The endless stocks are kept at 0, so as not to tell
-// positions apart.
-pub fn is_saved_by_water(town: Town, stages: [Stage], highest: Size) -> Bool {
-  stores = stores_of(town)
-  var seen = Set<Position>()
-  var waiting: List<Position> = [Position { stage: 0, stocks: stocks_of(town) }]
-  while waiting.pop() is some(reached) {
-    var position = reached
-    position.stocks[..highest + 1].fill(0)
-    fewest = stages[position.stage].fewest else continue
-    if fewest == 0 { return true }
-    if seen.has(position) { continue }
-    for run in stages[position.stage].runs {
-      if town.lines[run.line].top <= highest {
-        waiting.push(Position { ..position, stage: run.next })
-        continue
-      }
-
-      (least, most) = water_range(town, stores, position.stocks, run)
-      for water in reverse least..most + 1 {
-        stocks = flow(town, stores, position.stocks, Turn { line: run.line, water })
-        waiting.push(Position { stage: run.next, stocks })
-      }
-    }
-
-    seen.add(position)
-  }
-
-  false
-}
-
-fn stores_of(town: Town) -> List<Store> {
-  claim are_stores_of(town, result)
-
-  List.filled_by(town.cisterns.size, terrace => Store {
-    cistern: town.cisterns[terrace].capacity,
-    tanks: town.lines.filter(line => line.top == terrace).sum(line => line.tank),
-  })
-}
-
-fn stocks_of(town: Town) -> List<Int> {
-  claim result.size == town.cisterns.size
-  claim every terrace, stock in result { stock == stock_at(town, terrace) }
-
-  var stocks = town.cisterns.map(cistern => Int(cistern.water))
-  for line in town.lines { stocks[line.top] += line.water }
-
-  stocks
-}
-
-// The least and the most that a car can leave with. What stays behind has to fit somewhere else.
-fn water_range(town: Town, stores: [Store], stocks: [Int], run: Run) -> (Int, Int) {
-  proved require are_stores_of(town, stores)
-  claim every water: Int {
-    if can_send(town, stocks, run, water) { result.0 <= water <= result.1 }
-  }
-
-  line = town.lines[run.line]
-  elsewhere = stores[line.top].cistern + stores[line.top].tanks - line.tank
-  (max(run.need, stocks[line.top] - elsewhere), min(line.tank, stocks[line.top]))
-}
-
-// The stocks after a turn, if the cars at its landing are filled first to make room.
-fn flow(town: Town, stores: [Store], before: [Int], turn: Turn) -> List<Int> {
-  proved require are_stores_of(town, stores)
-  claim if turn.line < town.lines.size and before.size == stores.size {
-    result == after_sending(town, before, turn.line, turn.water)
-  }
-
-  line = town.lines[turn.line]
-  landing = stores[line.bottom]
-  room = landing.cistern - max(0, before[line.bottom] - landing.tanks)
-
-  var stocks: List<Int> = before
-  stocks[line.top] -= turn.water
-  stocks[line.bottom] += min(turn.water, room)
-  stocks
 }
 
 fn turns_to(visits: [Visit], goal: Size) -> List<Turn> {

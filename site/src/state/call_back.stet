@@ -1,7 +1,6 @@
 // Taking back a release, and keeping the pouring. A game is its moves, so the release and all that
 // followed it give way to the pouring that brings each car to the water that it should have.
 import ../rules/town { Move, Town }
-import ../search/pooled { stock_at }
 
 pub fn latest_release(moves: [Move]) -> Size? {
   claim (result is none) == every move in moves { move is not :release(_) }
@@ -21,7 +20,7 @@ spec fn is_only_poured(was: Town, now: Town) -> Bool {
     and now.sea == was.sea
     and now.releases == was.releases
     and (every i, line in was.lines { now.lines[i].is_left_car_up == line.is_left_car_up })
-    and every terrace in 0..was.cisterns.size { stock_at(now, terrace) == stock_at(was, terrace) }
+    and every terrace in 0..was.cisterns.size { now.stock_at(terrace) == was.stock_at(terrace) }
 }
 
 // A car has the water that it holds `now`. Or else it has stopped on the way there from what it

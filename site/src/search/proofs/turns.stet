@@ -3,12 +3,6 @@
 // waiting visit, and can't beat its estimate.
 part of turns
 
-spec fn are_stores_of(town: Town, stores: [Store]) -> Bool {
-  stores.size == town.cisterns.size and every terrace, store in stores {
-    store.cistern == town.cisterns[terrace].capacity and store.tanks == tanks_at(town, terrace)
-  }
-}
-
 // This position has been reached in this many releases, or fewer.
 spec fn is_reached(visits: [Visit], stage: Size, stocks: [Int], releases: Int) -> Bool {
   any visit in visits {

@@ -1,20 +1,12 @@
 // The simpler game that the search plays, where each terrace's water is one stock and nobody pours.
 // This file is only for proofs. It shows that whatever a player can do, that game can match.
-import ../rules/riders { boarding_is_decided, set_down }
-import ../rules/town { Move, Town }
-import ./timetable { Run, Stage, ballast, is_timetable, is_worked_out }
+import ../../rules/riders { boarding_is_decided, set_down }
+import ../../rules/town { Move, Town }
+import ../timetable { Run, Stage, ballast, is_timetable, is_worked_out }
 
 // What the cars that stand at a terrace's cistern can hold.
 pub spec fn tanks_at(town: Town, terrace: Size) -> Int {
   town.lines.sum(line => if line.top == terrace { line.tank } else { 0 })
-}
-
-// What's in a terrace's cistern and in those cars.
-pub spec fn stock_at(town: Town, terrace: Size) -> Int {
-  require terrace < town.cisterns.size
-
-  town.cisterns[terrace].water
-    + town.lines.sum(line => if line.top == terrace { line.water } else { 0 })
 }
 
 pub spec fn space_at(town: Town, terrace: Size) -> Int {
@@ -104,20 +96,19 @@ pub proof fn fewest_is_never_beaten(
 
 // The stocks fit in the town, and have at least the water that a player has at each terrace.
 spec fn covers(town: Town, stocks: [Int], now: Town) -> Bool {
-  now.is_same_place(town) and stocks.size == town.cisterns.size and every terrace, stock in stocks {
-    stock_at(now, terrace) <= stock <= space_at(town, terrace)
-  }
+  now.is_same_place(town)
+    and stocks.size == town.cisterns.size
+    and every terrace, stock in stocks { now.stock_at(terrace) <= stock <= space_at(town, terrace) }
 }
 
 proof fn stock_fits(town: Town, now: Town, terrace: Size) {
   require now.is_same_place(town) and terrace < town.cisterns.size
-  claim 0 <= stock_at(now, terrace) <= space_at(town, terrace)
+  claim 0 <= now.stock_at(terrace) <= space_at(town, terrace)
 }
 
 proof fn pouring_keeps_the_stock(now: Town, move: Move, next: Town, terrace: Size) {
   require now.after_one(move) == next and move is not :release(_) and terrace < now.cisterns.size
-  claim next.cisterns.size == now.cisterns.size
-    and stock_at(next, terrace) == stock_at(now, terrace)
+  claim next.cisterns.size == now.cisterns.size and next.stock_at(terrace) == now.stock_at(terrace)
 }
 
 proof fn release_moves_the_stock(now: Town, index: Size, next: Town, terrace: Size) {
@@ -128,12 +119,12 @@ proof fn release_moves_the_stock(now: Town, index: Size, next: Town, terrace: Si
   spec line = now.lines[index]
   claim next.cisterns.size == now.cisterns.size
     and if terrace == line.top {
-      stock_at(next, terrace) == stock_at(now, terrace) - line.water
+      next.stock_at(terrace) == now.stock_at(terrace) - line.water
     } else if terrace == line.bottom {
-      stock_at(next, terrace)
-        <= stock_at(now, terrace) + min(line.water, now.cisterns[terrace].capacity)
+      next.stock_at(terrace)
+        <= now.stock_at(terrace) + min(line.water, now.cisterns[terrace].capacity)
     } else {
-      stock_at(next, terrace) == stock_at(now, terrace)
+      next.stock_at(terrace) == now.stock_at(terrace)
     }
 }
 
@@ -141,7 +132,7 @@ proof fn empty_tank_leaves_space(town: Town, now: Town, index: Size) {
   require now.is_same_place(town) and index < town.lines.size and now.lines[index].water == 0
 
   spec line = town.lines[index]
-  claim stock_at(now, line.top) <= space_at(town, line.top) - line.tank
+  claim now.stock_at(line.top) <= space_at(town, line.top) - line.tank
 }
 
 // With more water than the player, the simpler game may have to send more, to fit what stays.
@@ -162,7 +153,7 @@ proof fn release_is_matched(town: Town, stocks: [Int], now: Town, run: Run, next
   release_has_ballast(town, now, run.line, next)
   empty_tank_leaves_space(town, next, run.line)
   prove every terrace, stock in after_sending(town, stocks, run.line, water) {
-    stock_at(next, terrace) <= stock <= space_at(town, terrace)
+    next.stock_at(terrace) <= stock <= space_at(town, terrace)
   } by {
     release_moves_the_stock(now, run.line, next, terrace)
     stock_fits(town, next, terrace)
@@ -227,7 +218,7 @@ proof fn rest_is_matched(
     left = after_sending(town, stocks, line, matching_water(town, stocks, now, line))
     rest_is_matched(town, stages, run.next, left, next, moves[1..])
   } else {
-    prove every terrace in 0..stocks.size { stock_at(next, terrace) == stock_at(now, terrace) } by {
+    prove every terrace in 0..stocks.size { next.stock_at(terrace) == now.stock_at(terrace) } by {
       pouring_keeps_the_stock(now, moves[0], next, terrace)
     }
 
@@ -239,7 +230,7 @@ proof fn rest_is_matched(
 pub proof fn game_is_matched(town: Town, stages: [Stage], stocks: [Int], moves: [Move]) {
   require is_timetable(town.lines, stages) and stages.size > 0 and stages[0].riders == town.riders
   require stocks.size == town.cisterns.size
-  require every terrace, stock in stocks { stock == stock_at(town, terrace) }
+  require every terrace, stock in stocks { stock == town.stock_at(terrace) }
   require town.is_finished_by(moves)
   claim can_finish(town, stages, 0, stocks, moves.count(move => move is :release(_)))
 
