@@ -1,8 +1,8 @@
-// The ways of going back in the game. Each jumps to an earlier one, and saves that.
+// Undo, Call back and Start over. Going back jumps to an earlier game, and saves that.
 import ../rules/town { Move }
 import ./call_back { called_back, latest_release }
 import ./game
-import ./history { back_to_safety, undone }
+import ./history { undone }
 import ./saved_game
 import ./selection
 
@@ -22,11 +22,7 @@ pub fn start_over() {
   go_back_to([], erased: unfinished)
 }
 
-pub fn leave_dead_end() {
-  go_back_to(back_to_safety((game.puzzle else return).start, game.moves))
-}
-
-fn go_back_to(take kept: List<Move>, take erased: List<Move>? = none) {
+pub fn go_back_to(take kept: List<Move>, take erased: List<Move>? = none) {
   game.jump_to(kept, erased: erased)
   saved_game.save()
 }

@@ -30,7 +30,7 @@ spec fn can_go_on(start: Town, moves: [Move]) -> Bool {
 }
 
 // Takes back as little as it can to reach a town in which everyone can still get home.
-pub fn back_to_safety(start: Town, moves: [Move]) -> List<Move> {
+pub fn rewound(start: Town, moves: [Move]) -> List<Move> {
   claim result.size <= moves.size and result == moves[..result.size]
   claim result.is_empty() or can_go_on(start, result)
 

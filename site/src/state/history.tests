@@ -14,9 +14,9 @@ test "a game's first turns end with a release" {
   expect first_turns(moves, 2) == moves and first_turns(moves + [:fill(upper)], 2) == moves
 }
 
-test "going back to safety undoes the mistake and all that came after it, and no more" {
+test "rewinding undoes the mistake and all that came after it, and no more" {
   mistake: List<Move> = [:fill(lower), :release(lower)]
   town = hamlet([(0, 1)], water: 2)
-  expect back_to_safety(town, first_turn + mistake + first_turn) == first_turn
-  expect back_to_safety(town, first_turn) == first_turn
+  expect rewound(town, first_turn + mistake + first_turn) == first_turn
+  expect rewound(town, first_turn) == first_turn
 }

@@ -40,3 +40,14 @@ test "the keyboard keeps its place after Rewind" {
   tab.press_in("Rewind", "enter")
   expect tab.is_focused("Hint")
 }
+
+test "for half a second after Rewind, Hint ignores a tap, but not a click" {
+  set_time_limit(120s)
+  (is_tap, pause, is_heard) = each((true, 450ms, false), (true, 600ms, true), (false, 100ms, true))
+  tab = open_town(1)
+  reach_dead_end(tab)
+  tab.press_in("Rewind", "enter")
+  wait(pause)
+  if is_tap { tab.tap("Hint") } else { tab.click("Hint") }
+  expect (tab.count(css(".hinted")) == 1) == is_heard
+}
