@@ -21,7 +21,7 @@ pub view Guide(town: Town, number: Int) {
         <strong>{advice}</strong>
         " {count_to_finish(town.releases, plan.turns.size)}"
       } else {
-        {lesson(number, town.releases, town.would_move(0))}
+        {lesson(number, town)}
       }
     </p>
     <Tools town={town}/>

@@ -62,17 +62,29 @@ pub fn name_culprit(culprit: Culprit) -> Text {
   }
 }
 
+const goal = "Get each rider to the terrace whose number they wear."
+
 // The first towns each teach one thing.
-pub table lesson(town_number: Int, releases: Int, can_release_a: Bool) -> Str {
-  1  | 0 | true => "Get each rider to the terrace whose number they wear. Line A is heavy enough now, so release it."
-  1  | 0 | _    => "Get each rider to the terrace whose number they wear. Press line A's third bucket, then release it."
-  1  | 1 | _    => "The water that you spent is now in the Market cistern. Use it again, to drive line B."
-  2  | _ | _    => "Riders going down are free ballast. Each one in the upper car saves you a bucket."
-  3  | _ | _    => "A small cistern overflows. Park water in the car beside it, and there's room for more."
-  4  | _ | _    => "Order matters. Let riders gather at a landing, and one release lifts a whole carful."
-  7  | _ | _    => "A porter with a barrel takes one seat, but weighs two buckets."
-  10 | _ | _    => "The red express skips a terrace. Riders take it first, unless it would run past their home."
-  _  | _ | _    => "Get each rider to the terrace whose number they wear."
+pub fn lesson(number: Int, town: Town) -> Text {
+  match number {
+    1 => first_lesson(town)
+    2 => "Riders going down are free ballast. Each one in the upper car saves you a bucket."
+    3 => "A small cistern overflows. Park water in the car beside it, and there's room for more."
+    4 => "Order matters. Let riders gather at a landing, and one release lifts a whole carful."
+    7 => "A porter with a barrel takes one seat, but weighs two buckets."
+    10 => "The red express skips a terrace. Riders take it first, unless it would run past their home."
+    else => goal
+  }
+}
+
+// Town 1 leads the player through its first two releases.
+fn first_lesson(town: Town) -> Text {
+  match town.releases {
+    0 if town.would_move(0) => "{goal} Line A is heavy enough now, so release it."
+    0 => "{goal} Press line A's third bucket, then release it."
+    1 => "The water that you spent is now in the Market cistern. Use it again, to drive line B."
+    else => goal
+  }
 }
 
 // What the picture shows of a terrace and the cards don't, for someone who can't see it.

@@ -71,3 +71,10 @@ test "each town that brings in an idea has its lesson" {
 
   expect guide(open_town(number)) == lesson
 }
+
+test "once town 1 has had two releases, and in a town with no lesson, the strip gives the goal" {
+  tab = open_town(1)
+  send(tab, "A", 3)
+  send(tab, "B", 1)
+  expect guide(tab) == goal and guide(open_town(5)) == goal
+}
