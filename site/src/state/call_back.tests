@@ -57,9 +57,11 @@ test "what the line's cistern has no room for goes back to the car that took its
   expect water_after_call_back(moves) == ([0, 1, 1], 2, 0)
 }
 
-// The slow model does the ticket's sums on the town as it is now, and then mends any cistern that
-// they leave out of range. It returns the cars' water, the cisterns' and whether it mended one.
-fn by_the_ticket(start: Town, moves: [Move], release: Size) -> (List<Int>, List<Int>, Bool) {
+// The slow model makes no moves. It starts from the town as it is now, gives the car the water that
+// it set off with, pours back what it holds, and takes from the landing what the release gave it.
+// Then it mends any cistern that's out of range. It returns the cars' water, the cisterns' and
+// whether it mended one.
+fn water_by_sums(start: Town, moves: [Move], release: Size) -> (List<Int>, List<Int>, Bool) {
   (before, landed) = (end_of(start, moves[..release]), end_of(start, moves[..release + 1]))
   (now, called) = (end_of(start, moves), moves[release].line())
   line = now.lines[called]
@@ -86,7 +88,7 @@ fn by_the_ticket(start: Town, moves: [Move], release: Size) -> (List<Int>, List<
   (cars, levels, is_mended)
 }
 
-test "in random games, each call back does what the ticket's sums say" {
+test "in random games, each call back leaves the water where plain sums would" {
   set_time_limit(120s)
   number = each(0, 1, 10, 42)
   start = if number == 0 { junction() } else { generate(number).start }
@@ -101,7 +103,7 @@ test "in random games, each call back does what the ticket's sums say" {
 
       release = latest_release(moves) else continue
       before = end_of(start, moves[..release])
-      (cars, levels, is_mended) = by_the_ticket(start, moves, release)
+      (cars, levels, is_mended) = water_by_sums(start, moves, release)
       moves = call_back(start, moves)
       back = end_of(start, moves)
       expect back.lines.map(car => Int(car.water)) == cars
