@@ -72,7 +72,8 @@ pub fn lesson(number: Int, town: Town) -> Text {
     3 => "A small cistern overflows. Park water in the car beside it, and there's room for more."
     4 => "Order matters. Let riders gather at a landing, and one release lifts a whole carful."
     7 => "A porter with a barrel takes one seat, but weighs two buckets."
-    10 => "The red express skips a terrace. Riders take it first, unless it would run past their home."
+    10 =>
+      "The red express skips a terrace. Riders take it first, unless it would run past their home."
     else => goal
   }
 }
